@@ -1,0 +1,15 @@
+# Notes
+
+## Open questions about the spec
+- **Which reading wins when two maps disagree?** The spec says only that readings are merged, and maps carry no dates. Dirty wins here, whatever the order of the maps, and the disagreement is printed. So a map from before a cleaning must not be given with those from after it.
+- **What does the crew's text look like?** The spec gives no sample. README.md has the format that was chosen, with three conditions: clean, dirty and not seen. Dirty means due for cleaning.
+- **Where do the marks really lie?** The spec gives no layout, so the first map is taken as the layout, and has to show every segment and every mark.
+- **Are two marks enough?** They are accepted when only one orientation fits them. But a slip of one segment can then look like a flip, which a third mark would expose. The owner may prefer to demand three.
+
+## Rules that must always hold
+1. Six turns of sixty degrees, or two identical flips, restore a map exactly.
+2. A map is used only if its reference marks fit the mirror in exactly one way. If they leave its orientation ambiguous, it's refused.
+3. A segment that any map shows as dirty is due for cleaning, and no other segment is.
+4. Every segment that's due for cleaning is in exactly one batch, and no other segment is in any.
+5. No batch removes two neighboring segments together.
+6. Where a crew stood, above or below and on whichever side, makes no difference to the plan.
