@@ -61,3 +61,8 @@ pub fn Orientation.apply(self, at: Hex) -> Hex {
 pub proof fn orientation_keeps_neighbors(orientation: Orientation, a: Hex, b: Hex) {
   claim are_neighbors(orientation.apply(a), orientation.apply(b)) == are_neighbors(a, b)
 }
+
+// A way to lay one map over another: orient it about the origin, and then slide it.
+pub data Placement { orientation: Orientation = Orientation {}, shift: Hex = origin }
+
+pub fn Placement.apply(self, at: Hex) -> Hex { @orientation.apply(at).plus(@shift) }

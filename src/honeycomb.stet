@@ -1,0 +1,46 @@
+// A map of some or all of the mirror's segments.
+
+import ./hex { Hex, Orientation, Placement }
+
+// Where maps disagree, a later case here outranks an earlier one.
+pub table Condition | symbol: u8 {
+  unseen            | '?'
+  clean             | '.'
+  dirty             | '*'
+}
+
+pub data Segment { at: Hex, condition: Condition }
+
+// A reference mark, which lets a crew tell one segment from the rest.
+pub data Mark { letter: Char, at: Hex }
+
+pub data Honeycomb { segments: List<Segment> = [], marks: List<Mark> = [] }
+
+pub fn Honeycomb.moved(self, placement: Placement) -> Honeycomb {
+  Honeycomb {
+    segments: @segments.map(segment => Segment { ..segment, at: placement.apply(segment.at) }),
+    marks: @marks.map(mark => Mark { ..mark, at: placement.apply(mark.at) }),
+  }
+}
+
+pub fn Honeycomb.oriented(self, orientation: Orientation) -> Honeycomb {
+  @moved(Placement { orientation })
+}
+
+pub proof fn six_turns_restore(map: Honeycomb) {
+  spec turn = Orientation { turns: 1 }
+  claim map
+      .oriented(turn)
+      .oriented(turn)
+      .oriented(turn)
+      .oriented(turn)
+      .oriented(turn)
+      .oriented(turn)
+    == map
+}
+
+// A flip followed by any number of turns is a flip about one of the honeycomb's six axes.
+pub proof fn two_flips_restore(map: Honeycomb, flip: Orientation) {
+  require flip.is_flipped
+  claim map.oriented(flip).oriented(flip) == map
+}
