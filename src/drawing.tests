@@ -1,0 +1,62 @@
+fn segment(q: Int, r: Int, condition: Condition) -> Segment {
+  Segment { at: Hex { q, r }, condition }
+}
+
+fn misdrawn(line: Int, column: Int, problem: Problem) -> ReadError {
+  :misdrawn(Position { line, column }, problem)
+}
+
+fn error_in(text: [u8]) -> ReadError? {
+  _ = parse(text) catch e { return e }
+  none
+}
+
+test "staggered rows become coordinates" {
+  drawing = parse("# Monday\n\n  .A  *\n?   -   *B  # the hub is open\n  .\n\n")
+  expect drawing.map.segments == [
+    segment(0, 0, :clean),
+    segment(1, 0, :dirty),
+    segment(-1, 1, :unseen),
+    segment(1, 1, :dirty),
+    segment(-1, 2, :clean),
+  ]
+  expect drawing.map.marks
+    == [Mark { letter: 'A', at: Hex { q: 0, r: 0 } }, Mark { letter: 'B', at: Hex { q: 1, r: 1 } }]
+  expect drawing.position_of(Hex { q: 1, r: 1 }) == Position { line: 4, column: 9 }
+}
+
+test "a row of gaps counts as a row" {
+  expect parse(".\n-\n*").map.segments == [segment(0, 0, :clean), segment(-1, 2, :dirty)]
+}
+
+test "a byte-order mark, CR LF and a comment in Latin-1 change nothing" {
+  text = concat([byte_order_mark, ".A  * # ma", [0xF1], "ana\r\n  ?\r\n"])
+  expect parse(text) == parse(".A  *\n  ?")
+}
+
+test "a mistake is refused, with its position" {
+  expect error_in(".   x") == misdrawn(1, 5, :unknown_symbol)
+  expect error_in(".a") == misdrawn(1, 2, :unknown_symbol)
+  expect error_in(".   ·") == misdrawn(1, 5, :unknown_symbol)
+  expect error_in(".\r  .") == misdrawn(1, 2, :unknown_symbol)
+  expect error_in("\t.") == misdrawn(1, 1, :tab)
+  expect error_in(". .") == misdrawn(1, 3, :off_grid)
+  expect error_in(".   .\n.   .") == misdrawn(2, 1, :off_grid)
+  expect error_in("   .\n.") == misdrawn(2, 1, :off_grid)
+  expect error_in("A") == misdrawn(1, 1, :stray_mark)
+  expect error_in(".AB") == misdrawn(1, 3, :stray_mark)
+  expect error_in(".   -A") == misdrawn(1, 6, :stray_mark)
+  expect error_in(".A  *A") == misdrawn(1, 6, :repeated_mark)
+  expect error_in(".\n\n.") == misdrawn(2, 1, :missing_row)
+  expect error_in(".\n# note\n  .") == misdrawn(2, 1, :missing_row)
+  expect error_in(each("", " \n", "# nothing", "-   -")) == :no_segments
+}
+
+test "any bytes are read or refused, and each segment is where it was written" (text: List<u8>) {
+  drawing = parse(text) catch _ { return }
+  lines = (text.strip_prefix(byte_order_mark) else text).split('\n').list()
+  for found in drawing.map.segments {
+    position = drawing.position_of(found.at)
+    expect lines[position.line - 1][position.column - 1] == found.condition.symbol
+  }
+}
