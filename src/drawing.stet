@@ -45,7 +45,7 @@ Position is Shown {
 
 // Returns where the segment at `at` was written.
 pub fn Drawing.position_of(self, at: Hex) -> Position {
-  Position { line: @start.line + at.r, column: @start.column + at.q * pitch + at.r * stagger }
+  Position { line: @start.line + at.r, column: @start.column + column_of(at) }
 }
 
 // Returns none if the position is between the grid's segments.
@@ -117,4 +117,33 @@ pub fn parse(text: [u8]) -> Drawing {
 
   start = reader.start else fail ReadError.no_segments
   Drawing { map: reader.map, start }
+}
+
+// Returns how many columns to the right of the origin a segment is drawn.
+fn column_of(at: Hex) -> Int { at.q * pitch + at.r * stagger }
+
+// Draws a map in the form that `parse` reads.
+pub fn draw(map: Honeycomb) -> Text { draw_with(map, segment => segment.condition.symbol) }
+
+// Draws a map with the caller's choice of ASCII symbol for each segment.
+pub fn draw_with(map: Honeycomb, symbol_of: fn(Segment) -> u8) -> Text {
+  segments = map.segments.sorted_by(segment => (segment.at.r, segment.at.q))
+  left_edge = segments.map(segment => column_of(segment.at)).min() else return ""
+  letters = Map.of(map.marks, mark => (mark.at, mark.letter))
+
+  var text = "", row = "", r = segments[0].at.r
+  for segment in segments {
+    if segment.at.r > r {
+      text.add("{row}\n")
+      text.add("{Char(gap)}\n".repeat(segment.at.r - r - 1))
+      row.clear()
+      r = segment.at.r
+    }
+
+    row.add(" ".repeat(column_of(segment.at) - left_edge - row.size))
+    row.push_char(Char(symbol_of(segment)))
+    if letters.get(segment.at) is some(letter) { row.push_char(letter) }
+  }
+
+  text + "{row}\n"
 }
