@@ -46,6 +46,9 @@ pub type Turns = Int where 0 <= it <= 5
 // One of the twelve ways to hold a honeycomb: flip it or not, and then turn it.
 pub data Orientation { is_flipped: Bool = false, turns: Turns = 0 }
 
+pub const orientations: List<Orientation> =
+  List.filled_by(12, i => Orientation { is_flipped: i >= 6, turns: i % 6 })
+
 pub fn Orientation.apply(self, at: Hex) -> Hex {
   start = if @is_flipped { at.flipped() } else { at }
   match @turns {
