@@ -3,15 +3,18 @@ import io
 import system
 import ./drawing { Drawing }
 import ./hex { Orientation, Turns }
+import ./mirror { Refusal }
 
-// Prints a map of a mirror's segments.
+// Merges maps of a mirror's segments. The first map shows every segment and every mark.
 data Options {
-  map: cli.File,
+  maps: Files,
   flip: Bool,       // draw the honeycomb with left and right swapped, as from the other face
   turn: Turns = 0,  // then turn it clockwise by N sixths of a circle, from 0 to 5
 }
 
-Options is cli.Cli { map as "MAP", turn as "--turn N" }
+Options is cli.Cli { maps as "MAP", turn as "--turn N" }
+
+type Files = List<cli.File> where it.size > 0
 
 type Failure = refused(LogLine) | io_failed(LogLine)
 
@@ -22,9 +25,22 @@ fn read_map(file: cli.File) -> Drawing {
   }
 }
 
+fn explain(refusal: Refusal, refused: Drawing) -> Text {
+  match refusal.reason {
+    :misfit(misfit) => "{misfit}"
+    :off_mirror(at) => "{refused.position_of(at)}: the first map has no segment there"
+  }
+}
+
 fn run(options: Options) {
+  drawings = options.maps.map(file => read_map(file))
+  merged = mirror.reconcile(drawings.map(each => each.map)) catch refusal {
+    reason = explain(refusal, drawings[refusal.map_index])
+    fail Failure.refused("{options.maps[refusal.map_index]}: {system.unquoted_line(reason)}")
+  }
+
   view = Orientation { is_flipped: options.flip, turns: options.turn }
-  text = drawing.draw(read_map(options.map).map.oriented(view))
+  text = drawing.draw(merged.honeycomb().oriented(view))
   io.with_stdout(add => add(text)) catch e {
     fail Failure.io_failed("the output is incomplete: {e}")
   }

@@ -6,9 +6,16 @@ const front = """
     *C  .
   """
 
-// Runs a test's commands on a machine that has the map above.
+// Made from underneath, and from another side.
+const rear = """
+    .A  .
+  .   *   *C
+    .B  ?
+  """
+
+// Runs a test's commands on a machine that has the maps above.
 fn with_tool(scene: fn()) {
-  files: [(Str, [u8])] = [("front", front)]
+  files: [(Str, [u8])] = [("front", front), ("rear", rear)]
   scenarios.run(main, autostart: false, files: files, scene)
 }
 
@@ -32,6 +39,26 @@ test "a map that's misdrawn is refused" with scenarios {
       == refusal("bad: line 1, column 6: this mark is already on another segment")
     write_file("empty", "")
     expect run_command("empty") == refusal("empty: the map has no segments")
+  })
+}
+
+test "a front and a rear view are merged" with scenarios {
+  with_tool(() => {
+    expect run_command("front rear").stdout.contains("  .A  *\n.   *   .B\n  *C  .\n")
+  })
+}
+
+test "one map that doesn't fit stops the whole run" with scenarios {
+  with_tool(() => {
+    for (text, message) in [
+      ("*A  .", "its marks leave the orientation ambiguous; show three that aren't in a line"),
+      (".A  .B  .C", "no turn or flip lines its marks up with the first map's"),
+      (".A  .Q", "mark Q isn't on the first map"),
+      ("# rear\n{rear}   *", "line 4, column 11: the first map has no segment there"),
+    ] {
+      write_file("bad", text)
+      expect run_command("front bad rear") == refusal("bad: {message}")
+    }
   })
 }
 
