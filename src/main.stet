@@ -1,11 +1,14 @@
 import cli
 import io
+import printf
 import system
 import ./drawing { Drawing }
 import ./hex { Orientation, Turns }
 import ./mirror { Refusal }
+import ./report
 
-// Merges maps of a mirror's segments. The first map shows every segment and every mark.
+// Merges maps of a mirror's segments, and groups the dirty ones into cleaning batches.
+// The first map shows every segment and every reference mark.
 data Options {
   maps: Files,
   flip: Bool,       // draw the honeycomb with left and right swapped, as from the other face
@@ -34,13 +37,15 @@ fn explain(refusal: Refusal, refused: Drawing) -> Text {
 
 fn run(options: Options) {
   drawings = options.maps.map(file => read_map(file))
-  merged = mirror.reconcile(drawings.map(each => each.map)) catch refusal {
+  maps = drawings.map(each => each.map)
+  merged = mirror.reconcile(maps) catch refusal {
     reason = explain(refusal, drawings[refusal.map_index])
     fail Failure.refused("{options.maps[refusal.map_index]}: {system.unquoted_line(reason)}")
   }
 
   view = Orientation { is_flipped: options.flip, turns: options.turn }
-  text = drawing.draw(merged.honeycomb().oriented(view))
+  names = options.maps.map(file => printf.replace_control_chars(file.text()))
+  text = report.write(merged, maps, names, view)
   io.with_stdout(add => add(text)) catch e {
     fail Failure.io_failed("the output is incomplete: {e}")
   }

@@ -42,9 +42,52 @@ test "a map that's misdrawn is refused" with scenarios {
   })
 }
 
-test "a front and a rear view are merged" with scenarios {
+test "a front and a rear view are merged, and their dirty segments batched" with scenarios {
+  expected = """
+    Maps
+      front: as drawn
+      rear: flipped, then turned 300 degrees clockwise
+
+    Honeycomb, as drawn: 4 clean (.), 3 dirty (*), 0 not seen (?)
+
+      .A  *
+    .   *   .B
+      *C  .
+
+    Clean in rear, but dirty in another map: 1 segment
+      (1,0)
+
+    Cleaning batches
+
+      .A  1
+    .   2   .B
+      1C  .
+
+    Batch 1: 2 segments
+      (1,0) (-1,2)
+    Batch 2: 1 segment
+      (0,1)
+
+    """
   with_tool(() => {
-    expect run_command("front rear").stdout.contains("  .A  *\n.   *   .B\n  *C  .\n")
+    expect run_command("front rear") == CommandResult { stdout: expected }
+  })
+}
+
+test "a segment that nobody saw is listed, and isn't due" with scenarios {
+  with_tool(() => {
+    write_file("quiet", ".A  .B\n  .C  ?\n")
+    expect run_command("quiet").stdout
+      .ends_with("Not seen in any map: 1 segment\n  (1,1)\n\nNo segment is due for cleaning.\n")
+  })
+}
+
+test "another side changes the picture of the batches, but not their coordinates" with scenarios {
+  with_tool(() => {
+    expect run_command("front rear --turn 1").stdout.ends_with(
+      "  .   .A\n1C  2   1\n  .   .B\n\n"
+        + "Batch 1: 2 segments\n  (1,0) (-1,2)\nBatch 2: 1 segment\n  (0,1)\n"
+    )
   })
 }
 

@@ -1,6 +1,7 @@
 // Merges maps into one account of the mirror.
 
 import ./alignment { Landmarks, Misfit, is_only_fit, lands }
+import ./batches { has_no_neighbors, times_removed }
 import ./hex { Hex, Placement }
 import ./honeycomb { Condition, Honeycomb, Mark, Segment }
 
@@ -122,4 +123,35 @@ pub fn Mirror.honeycomb(self) -> Honeycomb {
     segments: @conditions.map((at, condition) => Segment { at, condition }),
     marks: @landmarks.map((letter, at) => Mark { letter, at }),
   }
+}
+
+pub fn Mirror.places_that_are(self, wanted: Condition) -> Set<Hex> {
+  claim every at: Hex { result.has(at) == (@conditions.get(at) == wanted) }
+
+  var places = Set<Hex>()
+  for at, condition in @conditions {
+    if condition == wanted { places.add(at) }
+  }
+
+  places
+}
+
+pub fn Mirror.cleaning_batches(self) -> List<Set<Hex>> {
+  claim every at: Hex {
+    times_removed(result, at) == if @conditions.get(at) == :dirty { 1 } else { 0 }
+  }
+
+  claim every batch in result { has_no_neighbors(batch) }
+  claim result.size <= 3
+
+  batches.plan(@places_that_are(:dirty))
+}
+
+// Returns the segments that one of the merged maps shows as clean, though another shows them dirty.
+pub fn Mirror.overruled(self, map: Honeycomb, placement: Placement) -> Set<Hex> {
+  segments = map.moved(placement).segments.filter(segment => {
+    segment.condition == :clean and @conditions[segment.at] == :dirty
+  })
+
+  Set.of(segments.map(segment => segment.at))
 }
