@@ -12,7 +12,7 @@ import ./report
 data Options {
   maps: Files,
   flip: Bool,       // draw the honeycomb with left and right swapped, as from the other face
-  turn: Turns = 0,  // then turn it clockwise by N sixths of a circle, from 0 to 5
+  turn: Turns = 0,  // then turn it clockwise by N sixths of a circle
 }
 
 Options is cli.Cli { maps as "MAP", turn as "--turn N" }

@@ -1,0 +1,49 @@
+#!/bin/sh
+# Runs the built program on a small map, on one that it must refuse, and on a very large mirror.
+set -e
+
+printf '*A  *B\n  .C\n' > front
+printf '.B  *A\n  *C\n' > rear
+"$PROGRAM" front rear > out
+grep -qx '  rear: flipped' out
+grep -qx 'Batch 3: 1 segment' out
+
+printf '*A  *B\n' > ambiguous
+code=0
+"$PROGRAM" front ambiguous > out 2> err || code=$?
+[ "$code" = 1 ]
+[ ! -s out ]
+grep -q 'ambiguous: its marks leave the orientation ambiguous' err
+
+if [ -c /dev/full ]; then
+  code=0
+  "$PROGRAM" front > /dev/full 2> err || code=$?
+  [ "$code" = 2 ]
+fi
+
+# Writes a hexagon of 1,000,519 segments. $1 is 1 from the front or -1 from the rear, and the
+# segments are dirty in the rows whose number has the parity $2.
+hexagon() {
+  awk -v side="$1" -v parity="$2" 'BEGIN {
+    for (r = -577; r <= 577; r++) {
+      inset = r < 0 ? -r : r
+      for (i = 0; i < inset; i++) printf "  "
+      for (x = inset - 1154; x <= 1154 - inset; x += 2) {
+        at = (x * side) "," r
+        mark = at == "0,0" ? "A" : at == "2,0" ? "B" : at == "1,1" ? "C" : " "
+        printf "%s%s  ", inset % 2 == parity ? "*" : ".", mark
+      }
+      print ""
+    }
+  }'
+}
+
+hexagon 1 0 > front
+hexagon -1 1 > rear
+"$PROGRAM" front rear --turn 1 > out
+grep -q ' 0 clean (.), 1000519 dirty' out
+
+# As in a hexagon of seven, the center's batch is two short of the others.
+[ "$(grep '^Batch' out)" = "Batch 1: 333,505 segments
+Batch 2: 333,507 segments
+Batch 3: 333,507 segments" ]
