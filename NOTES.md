@@ -12,4 +12,13 @@
 3. A segment that any map shows as dirty is due for cleaning, and no other segment is.
 4. Every segment that's due for cleaning is in exactly one batch, and no other segment is in any.
 5. No batch removes two neighboring segments together.
-6. Where a crew stood, above or below and on whichever side, makes no difference to the plan.
+6. Where a crew stood, above or below and on whichever side, makes no difference to which segments are due.
+
+## Other rules
+- The plan has as few batches as possible. A batch has no size limit, and batches aren't evened out.
+- The first map sets the pictures, the coordinates and so which batch a segment falls in. Its marks have to be unambiguous too, even when it's the only map.
+- Maps don't say whether they're front or rear views. "Flipped" in the report means relative to the first map.
+- A later map is refused if it has a segment or a mark that the first one lacks, even a segment that's written as not seen.
+- A segment that no map saw is listed, and isn't due for cleaning.
+- A blank line or a comment line between rows is refused, since it could shift the rows below. A row with no segments is written as `-`.
+- A letter may mark only one segment in a map.

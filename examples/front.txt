@@ -1,0 +1,8 @@
+# From the platform, on the north side.
+      .   .A  .   *
+    .   .   *   *   .
+  .   *   .   .   .   .
+.   .   .   -   .   .   .B
+  .   .   .   .   ?   ?
+    *C  *   .   ?   ?
+      .   .   ?   ?
