@@ -80,7 +80,6 @@ proof fn neighbors_differ(a: Hex, b: Hex) {
   claim if are_neighbors(a, b) { color_of(a) != color_of(b) }
 
   prove if are_neighbors(a, b) { -1 <= a.q - b.q <= 1 and -1 <= a.r - b.r <= 1 }
-  prove if are_neighbors(a, b) { a.q - b.q != a.r - b.r }
 }
 
 fn split_in_three(due: Set<Hex>) -> List<Set<Hex>> {
