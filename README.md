@@ -77,7 +77,7 @@ Proved, for every run that finishes:
 - Six turns of sixty degrees, or two identical flips about any axis, restore a map exactly. No turn or
   flip changes which segments are neighbors.
 - A map is merged only if exactly one way of turning, flipping and sliding it puts its marks on the
-  mirror's. Marks that fit in just one way are never the reason for a refusal.
+  mirror's. The search for that way always finds it if there's just one.
 - A segment is dirty exactly if some map shows it dirty. It's clean exactly if some map shows it clean
   and none shows it dirty.
 - Every dirty segment is in exactly one batch, with none of its neighbors. No other segment is in any,
@@ -87,6 +87,7 @@ Only tested:
 
 - Reading and drawing the text, taking the mirror's outline and marks from the first map, and printing
   the report and the reasons for a refusal.
+- That a map which lines up is then accepted, unless it has a segment that the mirror lacks.
 - That no plan has fewer batches.
 - That the side from which a later map was made doesn't change the honeycomb or the batches. Whole runs
   are compared with a separate model for this.
