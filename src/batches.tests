@@ -1,3 +1,4 @@
+import random
 import ./drawing
 
 fn batch_count(text: Str) -> Int {
@@ -52,4 +53,38 @@ test "no plan has fewer batches, for any part of a patch of nine" {
     count = plan(Set.of(due)).size
     expect can_share(due, count) and not can_share(due, count - 1)
   }
+}
+
+// A shape, and the fewest batches that it takes.
+table Shape | rows: Str                                 | batches: Int {
+  single    | "*"                                       | 1
+  pair      | "*   *"                                   | 2
+  fork      | "  *\n    *   *\n  *"                     | 2
+  even_ring | "  *   *\n*       *\n  *   *"             | 2
+  wide_ring | "  *   *   *\n*           *\n  *   *   *" | 2
+  triangle  | "*   *\n  *"                              | 3
+  odd_ring  | "  *   *   *\n*           *\n  *       *\n    *   *" | 3
+}
+
+type Patch { shape: Shape, orientation: hex.Orientation, shift: Shift }
+type Shift = Int where 0 <= it <= 2
+
+fn places_in(shape: Shape) -> List<Hex> {
+  drawing.parse(shape.rows).map.segments.map(segment => segment.at)
+}
+
+// The shift changes a patch's colors, and the seed where each patch is first reached.
+test "separate patches take as many batches as the hardest of them" (
+  patches: List<Patch>,
+  seed: u64,
+) {
+  var due = List<Hex>(), rng = random.new(seed)
+  for i, patch in patches {
+    shift = Hex { q: i * 20 + patch.shift, r: 0 }
+    placement = hex.Placement { orientation: patch.orientation, shift }
+    due.append(places_in(patch.shape).map(at => placement.apply(at)))
+  }
+
+  rng.shuffle(edit due)
+  expect plan(Set.of(due)).size == (patches.map(patch => patch.shape.batches).max() else 0)
 }
