@@ -1,7 +1,7 @@
 // Merges maps into one account of the mirror.
 
 import ./alignment { Landmarks, Misfit, is_only_fit, lands }
-import ./batches { has_no_neighbors, times_removed }
+import ./batches { has_no_neighbors, is_safe_plan, times_removed }
 import ./hex { Hex, Placement }
 import ./honeycomb { Condition, Honeycomb, Mark, Segment }
 
@@ -143,6 +143,9 @@ pub fn Mirror.cleaning_batches(self) -> List<Set<Hex>> {
 
   claim every batch in result { has_no_neighbors(batch) }
   claim result.size <= 3
+  claim every other: List<Set<Hex>> {
+    if is_safe_plan(other, @places_that_are(:dirty)) { result.size <= other.size }
+  }
 
   batches.plan(@places_that_are(:dirty))
 }
