@@ -1,6 +1,6 @@
 // Works out how a map lies on the mirror, from its reference marks alone.
 
-import ./hex { Hex, Orientation, Placement }
+import ./hex { Hex, Orientation, Placement, are_in_line, step }
 import ./honeycomb { Mark }
 
 // Where each mark really is.
@@ -20,18 +20,7 @@ Misfit is Shown {
 
 // Whether a placement takes `from` to `to`, in arithmetic that can't overflow.
 pub spec fn lands(placement: Placement, from: Hex, to: Hex) -> Bool {
-  q = if placement.orientation.is_flipped { -from.q - from.r } else { from.q }
-  r = from.r
-  s = -q - r
-  offset = (to.q - placement.shift.q, to.r - placement.shift.r)
-  match placement.orientation.turns {
-    0 => offset == (q, r)
-    1 => offset == (-r, -s)
-    2 => offset == (s, q)
-    3 => offset == (-q, -r)
-    4 => offset == (r, s)
-    5 => offset == (-s, -q)
-  }
+  step(hex.origin, from).oriented(placement.orientation) == step(placement.shift, to)
 }
 
 // Whether a placement puts every mark where it really is.
@@ -47,6 +36,75 @@ pub spec fn is_only_fit(placement: Placement, marks: [Mark], landmarks: Landmark
   }
 }
 
+// Whether a map that's held this way has each of its marks at the right step from each other one.
+// This is `fits` with the slide left out.
+pub spec fn lines_up(orientation: Orientation, marks: [Mark], landmarks: Landmarks) -> Bool {
+  every a in marks {
+    every b in marks {
+      landmarks.get(a.letter) is some(from)
+        and landmarks.get(b.letter) is some(to)
+        and step(a.at, b.at).oriented(orientation) == step(from, to)
+    }
+  }
+}
+
+pub spec fn is_only_way(orientation: Orientation, marks: [Mark], landmarks: Landmarks) -> Bool {
+  lines_up(orientation, marks, landmarks) and every other: Orientation {
+    if lines_up(other, marks, landmarks) { other == orientation }
+  }
+}
+
+// Whether a complaint about these marks is true.
+pub spec fn Misfit.is_true_of(self, marks: [Mark], landmarks: Landmarks) -> Bool {
+  match self {
+    :unknown_mark(letter) => {
+      not landmarks.has(letter) and any mark in marks { mark.letter == letter }
+    }
+    :mismatch => every way: Orientation { not lines_up(way, marks, landmarks) }
+    :ambiguous => any one: Orientation {
+      any other: Orientation {
+        one != other and lines_up(one, marks, landmarks) and lines_up(other, marks, landmarks)
+      }
+    }
+  }
+}
+
+pub spec fn has_triangle(marks: [Mark]) -> Bool {
+  any a in marks {
+    any b in marks {
+      any c in marks { not are_in_line(a.at, b.at, c.at) }
+    }
+  }
+}
+
+// The refusal of ambiguous marks tells the crew this.
+pub proof fn three_marks_are_enough(marks: [Mark], landmarks: Landmarks) {
+  require has_triangle(marks)
+  claim not Misfit.ambiguous.is_true_of(marks, landmarks)
+
+  prove every one: Orientation {
+    every other: Orientation {
+      every a in marks {
+        every b in marks {
+          every c in marks {
+            if lines_up(one, marks, landmarks) and lines_up(other, marks, landmarks) {
+              one == other or are_in_line(a.at, b.at, c.at)
+            }
+          }
+        }
+      }
+    }
+  } by {
+    two_steps_settle(one, other, step(a.at, b.at), step(a.at, c.at))
+  }
+}
+
+proof fn two_steps_settle(one: Orientation, other: Orientation, u: hex.Step, v: hex.Step) {
+  claim if u.oriented(one) == u.oriented(other) and v.oriented(one) == v.oriented(other) {
+    one == other or u.q * v.r == u.r * v.q
+  }
+}
+
 // Returns the placement with this orientation that fits, if there is one. The first mark decides
 // the shift, and the rest have to agree.
 fn fit_with(orientation: Orientation, marks: [Mark], landmarks: Landmarks) -> Placement? {
@@ -58,6 +116,8 @@ fn fit_with(orientation: Orientation, marks: [Mark], landmarks: Landmarks) -> Pl
   claim every other: Placement {
     if other.orientation == orientation and fits(other, marks, landmarks) { result == other }
   }
+
+  claim (result is not none) == lines_up(orientation, marks, landmarks)
 
   anchor = try landmarks.get(marks[0].letter)
   placement = Placement { orientation, shift: anchor.minus(orientation.apply(marks[0].at)) }
@@ -74,6 +134,9 @@ pub fn align(marks: [Mark], landmarks: Landmarks) -> Placement {
     every placement: Placement { not is_only_fit(placement, marks, landmarks) }
   }
 
+  claim if succeeds { is_only_way(result.orientation, marks, landmarks) }
+  claim if fails misfit { misfit.is_true_of(marks, landmarks) }
+
   for mark in marks {
     if not landmarks.has(mark.letter) { fail Misfit.unknown_mark(mark.letter) }
   }
@@ -83,6 +146,8 @@ pub fn align(marks: [Mark], landmarks: Landmarks) -> Placement {
     // one.
     prove fits(Placement {}, marks, landmarks)
     prove fits(Placement { orientation: Orientation { turns: 1 } }, marks, landmarks)
+    prove lines_up(Orientation {}, marks, landmarks)
+    prove lines_up(Orientation { turns: 1 }, marks, landmarks)
     fail Misfit.ambiguous
   }
 

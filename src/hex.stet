@@ -65,6 +65,30 @@ pub proof fn orientation_keeps_neighbors(orientation: Orientation, a: Hex, b: He
   claim are_neighbors(orientation.apply(a), orientation.apply(b)) == are_neighbors(a, b)
 }
 
+// The way from one segment to another. Only claims use it, so its numbers have no limit.
+pub spec data Step { q: Int, r: Int }
+
+pub spec fn step(from: Hex, to: Hex) -> Step { Step { q: to.q - from.q, r: to.r - from.r } }
+
+// A turn passes the three cube coordinates along by one place, and negates them.
+pub spec fn Step.oriented(self, orientation: Orientation) -> Step {
+  r = @r
+  q = if orientation.is_flipped { -@q - r } else { @q }
+  s = -q - r
+  match orientation.turns {
+    0 => Step { q, r }
+    1 => Step { q: -r, r: -s }
+    2 => Step { q: s, r: q }
+    3 => Step { q: -q, r: -r }
+    4 => Step { q: r, r: s }
+    5 => Step { q: -s, r: -q }
+  }
+}
+
+pub spec fn are_in_line(a: Hex, b: Hex, c: Hex) -> Bool {
+  step(a, b).q * step(a, c).r == step(a, b).r * step(a, c).q
+}
+
 // A way to lay one map over another: orient it about the origin, and then slide it.
 pub data Placement { orientation: Orientation = Orientation {}, shift: Hex = origin }
 
