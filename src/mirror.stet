@@ -1,8 +1,10 @@
 // Merges maps into one account of the mirror.
 
-import ./alignment { Landmarks, Misfit, is_only_fit, lands }
+part proofs/mirror
+
+import ./alignment { Landmarks, Misfit, is_only_fit, is_only_way, lands }
 import ./batches { has_no_neighbors, is_safe_plan, times_removed }
-import ./hex { Hex, Placement }
+import ./hex { Hex, Orientation, Placement }
 import ./honeycomb { Condition, Honeycomb, Mark, Segment }
 
 // The common coordinates run as the first map is drawn, from the mark that's first in the alphabet.
@@ -40,13 +42,67 @@ pub spec fn is_reported(
   }
 }
 
+// Whether a placement only slides a map, and so that its first mark in the alphabet is the origin.
+pub spec fn centers(slide: Placement, marks: [Mark]) -> Bool {
+  slide.orientation == Orientation {}
+    and (marks.is_empty() or any mark in marks {
+      lands(slide, mark.at, hex.origin) and every other in marks { mark.letter <= other.letter }
+    })
+}
+
+// Whether the mirror has the first map's segments and marks, and no others.
+pub spec fn Mirror.is_laid_out_by(self, first: Honeycomb, slide: Placement) -> Bool {
+  centers(slide, first.marks)
+    and (every segment in first.segments { has_place_for(@conditions, segment.at, slide) })
+    and (every at, _ in @conditions {
+      any segment in first.segments { lands(slide, segment.at, at) }
+    })
+    and (every mark in first.marks { @landmarks.has(mark.letter) })
+    and (every letter, at in @landmarks {
+      any mark in first.marks { mark.letter == letter and lands(slide, mark.at, at) }
+    })
+}
+
+pub spec fn has_place_for(
+  conditions: Map<Hex, Condition>,
+  from: Hex,
+  placement: Placement,
+) -> Bool {
+  any to: Hex { conditions.has(to) and lands(placement, from, to) }
+}
+
+// Whether the marks fit in just one way, which puts every segment on one of the mirror's.
+pub spec fn Mirror.takes(self, map: Honeycomb, placement: Placement) -> Bool {
+  is_only_fit(placement, map.marks, @landmarks)
+    and every segment in map.segments { has_place_for(@conditions, segment.at, placement) }
+}
+
+pub spec fn Reason.is_true_of(self, map: Honeycomb, mirror: Mirror) -> Bool {
+  match self {
+    :misfit(misfit) => misfit.is_true_of(map.marks, mirror.landmarks)
+    :off_mirror(at) => {
+      (any segment in map.segments { segment.at == at }) and any placement: Placement {
+        is_only_fit(placement, map.marks, mirror.landmarks)
+          and not has_place_for(mirror.conditions, at, placement)
+      }
+    }
+  }
+}
+
+fn centering(marks: [Mark]) -> Placement {
+  claim centers(result, marks)
+
+  anchor = marks.min_by(mark => mark.letter)?.at else hex.origin
+  Placement { shift: hex.origin.minus(anchor) }
+}
+
 // Returns the mirror that the first map lays out, with nothing seen yet.
 fn layout(first: Honeycomb) -> Mirror {
+  claim result.is_laid_out_by(first, centering(first.marks))
   claim result.placements.is_empty()
   claim every _, condition in result.conditions { condition == :unseen }
 
-  anchor = first.marks.min_by(mark => mark.letter)?.at else hex.origin
-  centered = first.moved(Placement { shift: hex.origin.minus(anchor) })
+  centered = first.moved(centering(first.marks))
   var conditions = Map<Hex, Condition>()
   for segment in centered.segments { conditions[segment.at] = :unseen }
 
@@ -56,6 +112,15 @@ fn layout(first: Honeycomb) -> Mirror {
 
 // Returns the first segment that lands off the mirror, if any does, and stops there.
 fn record(edit conditions: Map<Hex, Condition>, segments: [Segment], placement: Placement) -> Hex? {
+  claim every at: Hex { conditions.has(at) == (old conditions).has(at) }
+  claim if result is none {
+    every segment in segments { has_place_for(conditions, segment.at, placement) }
+  }
+
+  claim if result is some(at) {
+    not has_place_for(conditions, at, placement) and any segment in segments { segment.at == at }
+  }
+
   claim if result is none {
     every at: Hex {
       (conditions.get(at) == :dirty)
@@ -102,8 +167,41 @@ pub fn reconcile(maps: [Honeycomb]) -> Mirror {
     }
   }
 
+  // The first map alone decides the mirror's outline, its marks and the coordinates.
+  claim if succeeds { result.is_laid_out_by(maps[0], result.placements[0]) }
+
+  // No reading is dropped for want of a place.
+  claim if succeeds {
+    every i, map in maps { result.takes(map, result.placements[i]) }
+  }
+
+  claim if succeeds {
+    every i, map in maps {
+      is_only_way(result.placements[i].orientation, map.marks, result.landmarks)
+    }
+  }
+
+  // Maps that belong on the first one's mirror are never refused.
+  claim succeeds == every map in maps {
+    any placement: Placement { layout(maps[0]).takes(map, placement) }
+  }
+
+  // A refusal names the first map that doesn't belong, and a fault that it really has.
+  claim if fails refusal {
+    0 <= refusal.map_index < maps.size
+      and refusal.reason.is_true_of(maps[refusal.map_index], layout(maps[0]))
+      and every map in maps[..refusal.map_index] {
+        any placement: Placement { layout(maps[0]).takes(map, placement) }
+      }
+  }
+
   var mirror = layout(maps[0])
+  spec empty = mirror
   for map_index, map in maps {
+    invariant mirror.placements.size == map_index
+    invariant every at: Hex { mirror.conditions.has(at) == empty.conditions.has(at) }
+    invariant every i in 0..map_index { empty.takes(maps[i], mirror.placements[i]) }
+
     placement = alignment.align(map.marks, mirror.landmarks) catch misfit {
       fail Refusal { map_index, reason: :misfit(misfit) }
     }
@@ -115,6 +213,7 @@ pub fn reconcile(maps: [Honeycomb]) -> Mirror {
     mirror.placements.push(placement)
   }
 
+  proof first_map_only_slides(maps[0], empty, centering(maps[0].marks), mirror.placements[0])
   mirror
 }
 
