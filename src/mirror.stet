@@ -1,10 +1,10 @@
 // Merges maps into one account of the mirror.
 
-part proofs/mirror
+part standpoints, proofs/mirror, proofs/standpoints
 
-import ./alignment { Landmarks, Misfit, is_only_fit, is_only_way, lands }
+import ./alignment { Landmarks, Misfit, fits, is_only_fit, is_only_way, lands, lines_up }
 import ./batches { has_no_neighbors, is_safe_plan, times_removed }
-import ./hex { Hex, Orientation, Placement }
+import ./hex { Hex, Orientation, Placement, Step, step }
 import ./honeycomb { Condition, Honeycomb, Mark, Segment }
 
 // The common coordinates run as the first map is drawn, from the mark that's first in the alphabet.
@@ -186,17 +186,26 @@ pub fn reconcile(maps: [Honeycomb]) -> Mirror {
     any placement: Placement { layout(maps[0]).takes(map, placement) }
   }
 
-  // A refusal names the first map that doesn't belong, and a fault that it really has.
+  // A refusal names a fault that the map really has.
   claim if fails refusal {
-    0 <= refusal.map_index < maps.size
-      and refusal.reason.is_true_of(maps[refusal.map_index], layout(maps[0]))
-      and every map in maps[..refusal.map_index] {
-        any placement: Placement { layout(maps[0]).takes(map, placement) }
+    0 <= refusal.map_index < maps.size and any mirror: Mirror {
+      any slide: Placement {
+        mirror.is_laid_out_by(maps[0], slide)
+          and refusal.reason.is_true_of(maps[refusal.map_index], mirror)
       }
+    }
+  }
+
+  // The maps before it have none.
+  claim if fails refusal {
+    0 <= refusal.map_index < maps.size and every map in maps[..refusal.map_index] {
+      any placement: Placement { layout(maps[0]).takes(map, placement) }
+    }
   }
 
   var mirror = layout(maps[0])
   spec empty = mirror
+  prove empty.is_laid_out_by(maps[0], centering(maps[0].marks))
   for map_index, map in maps {
     invariant mirror.placements.size == map_index
     invariant every at: Hex { mirror.conditions.has(at) == empty.conditions.has(at) }

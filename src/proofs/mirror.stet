@@ -14,5 +14,5 @@ proof fn first_map_only_slides(first: Honeycomb, mirror: Mirror, slide: Placemen
     }
   }
 
-  prove alignment.fits(slide, first.marks, mirror.landmarks)
+  prove fits(slide, first.marks, mirror.landmarks)
 }
