@@ -36,15 +36,17 @@ pub spec fn is_only_fit(placement: Placement, marks: [Mark], landmarks: Landmark
   }
 }
 
+pub spec fn are_in_step(orientation: Orientation, a: Mark, b: Mark, landmarks: Landmarks) -> Bool {
+  landmarks.get(a.letter) is some(from)
+    and landmarks.get(b.letter) is some(to)
+    and step(a.at, b.at).oriented(orientation) == step(from, to)
+}
+
 // Whether a map that's held this way has each of its marks at the right step from each other one.
 // This is `fits` with the slide left out.
 pub spec fn lines_up(orientation: Orientation, marks: [Mark], landmarks: Landmarks) -> Bool {
   every a in marks {
-    every b in marks {
-      landmarks.get(a.letter) is some(from)
-        and landmarks.get(b.letter) is some(to)
-        and step(a.at, b.at).oriented(orientation) == step(from, to)
-    }
+    every b in marks { are_in_step(orientation, a, b, landmarks) }
   }
 }
 

@@ -48,3 +48,118 @@ pub proof fn true_maps_are_accepted(maps: List<Honeycomb>, views: [Placement]) {
     }
   }
 }
+
+// Whether `moved` is the same map, with the same readings, as it's drawn from another place.
+pub spec fn is_view_of(moved: Honeycomb, map: Honeycomb, view: Placement) -> Bool {
+  (every from in map.segments {
+    any to in moved.segments {
+      to.condition == from.condition and lands(view, from.at, to.at)
+    }
+  })
+    and (every to in moved.segments { shows(map.segments, view, to.at, to.condition) })
+    and (every from in map.marks {
+      any to in moved.marks { to.letter == from.letter and lands(view, from.at, to.at) }
+    })
+    and has_marks_of(moved, map, view)
+}
+
+// Whether `turned` has the same outline and marks as `mirror`, turned about the origin.
+pub spec fn Mirror.turns_into(self, turned: Mirror, way: Orientation) -> Bool {
+  turn = Placement { orientation: way }
+  (every from, _ in @conditions { has_place_for(turned.conditions, from, turn) })
+    and (every to, _ in turned.conditions {
+      any from: Hex { @conditions.has(from) and lands(turn, from, to) }
+    })
+    and (every letter, from in @landmarks {
+      turned.landmarks.get(letter) is some(to) and lands(turn, from, to)
+    })
+    and (every letter, _ in turned.landmarks { @landmarks.has(letter) })
+}
+
+// Let every crew draw its map again from somewhere else. The new maps are accepted too, and give
+// each segment the same condition. Only the coordinates change, by turning as the first map did.
+pub proof fn standpoint_makes_no_difference(
+  maps: List<Honeycomb>,
+  moved: List<Honeycomb>,
+  views: [Placement],
+) {
+  require maps.size > 0, moved.size == maps.size, views.size == maps.size
+  require every i, map in maps { is_view_of(moved[i], map, views[i]) }
+
+  spec turn = Placement { orientation: views[0].orientation }
+  claim if reconcile(maps) succeeds { not (reconcile(moved) fails _) }
+  claim if reconcile(maps) returns mirror and reconcile(moved) returns other {
+    mirror.turns_into(other, turn.orientation) and every from: Hex {
+      every to: Hex {
+        if lands(turn, from, to) { other.conditions.get(to) == mirror.conditions.get(from) }
+      }
+    }
+  }
+
+  if reconcile(maps) returns mirror {
+    if reconcile(moved) fails refusal {
+      i = refusal.map_index
+      prove every other: Mirror {
+        every slide: Placement {
+          if other.is_laid_out_by(moved[0], slide) {
+            not refusal.reason.is_true_of(moved[i], other)
+          }
+        }
+      } by {
+        layouts_turn(maps[0], moved[0], views[0], mirror, mirror.placements[0], other, slide)
+        pair = Pair {
+          map: maps[i],
+          moved: moved[i],
+          view: views[i],
+          mirror,
+          other,
+          way: turn.orientation,
+        }
+
+        view_has_no_fault(pair, mirror.placements[i], refusal.reason)
+      }
+    }
+
+    if reconcile(moved) returns other {
+      layouts_turn(
+        maps[0],
+        moved[0],
+        views[0],
+        mirror,
+        mirror.placements[0],
+        other,
+        other.placements[0],
+      )
+      prove every from: Hex {
+        every to: Hex {
+          if lands(turn, from, to) { other.conditions.get(to) == mirror.conditions.get(from) }
+        }
+      } by {
+        prove every i in 0..maps.size {
+          shows(moved[i].segments, other.placements[i], to, :dirty)
+              == shows(maps[i].segments, mirror.placements[i], from, :dirty)
+            and shows(moved[i].segments, other.placements[i], to, :clean)
+              == shows(maps[i].segments, mirror.placements[i], from, :clean)
+        } by {
+          pair = Pair {
+            map: maps[i],
+            moved: moved[i],
+            view: views[i],
+            mirror,
+            other,
+            way: turn.orientation,
+          }
+
+          view_shows_the_same(pair, mirror.placements[i], other.placements[i], from, to, :dirty)
+          view_shows_the_same(pair, mirror.placements[i], other.placements[i], from, to, :clean)
+        }
+
+        prove is_reported(moved, other.placements, to, :dirty)
+          == is_reported(maps, mirror.placements, from, :dirty)
+        prove is_reported(moved, other.placements, to, :clean)
+          == is_reported(maps, mirror.placements, from, :clean)
+        prove other.conditions.has(to) == mirror.conditions.has(from)
+      }
+    }
+  }
+}

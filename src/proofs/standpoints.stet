@@ -73,3 +73,287 @@ proof fn true_map_has_no_fault(
     }
   }
 }
+
+// Returns the orientation that does what `first` and then `second` do.
+spec fn then(first: Orientation, second: Orientation) -> Orientation {
+  turns = second.turns + if second.is_flipped { 6 - first.turns } else { first.turns }
+  Orientation { is_flipped: first.is_flipped != second.is_flipped, turns: turns % 6 }
+}
+
+proof fn then_does_both(first: Orientation, second: Orientation, u: Step) {
+  claim u.oriented(first).oriented(second) == u.oriented(then(first, second))
+}
+
+// Whether it comes to the same to orient by `view` and then `refit`, or by `fit` and then `way`.
+spec fn agree(view: Orientation, refit: Orientation, fit: Orientation, way: Orientation) -> Bool {
+  then(view, refit) == then(fit, way)
+}
+
+proof fn steps_agree(
+  view: Orientation,
+  refit: Orientation,
+  fit: Orientation,
+  way: Orientation,
+  u: Step,
+  v: Step,
+) {
+  require agree(view, refit, fit, way)
+  claim (u.oriented(view).oriented(refit) == v.oriented(way)) == (u.oriented(fit) == v)
+
+  then_does_both(view, refit, u)
+  then_does_both(fit, way, u)
+  undo_restores(way, u.oriented(fit))
+  undo_restores(way, v)
+}
+
+proof fn undo_cancels(a: Orientation, b: Orientation) {
+  claim then(a, then(undo(a), b)) == b, then(undo(a), then(a, b)) == b
+  claim then(then(b, undo(a)), a) == b
+}
+
+// Whether every segment reaches the same place by way of its view as by way of the mirror.
+spec fn commute(view: Placement, refit: Placement, fit: Placement, way: Orientation) -> Bool {
+  every at: Hex {
+    every seen: Hex {
+      every from: Hex {
+        every to: Hex {
+          if lands(view, at, seen) and lands(fit, at, from) {
+            lands(refit, seen, to) == lands(Placement { orientation: way }, from, to)
+          }
+        }
+      }
+    }
+  }
+}
+
+// If one mark does that, so does every segment.
+proof fn mark_commutes(
+  view: Placement,
+  refit: Placement,
+  fit: Placement,
+  way: Orientation,
+  mark: Hex,
+  mark_seen: Hex,
+  mark_from: Hex,
+  mark_to: Hex,
+) {
+  require agree(view.orientation, refit.orientation, fit.orientation, way)
+  require lands(view, mark, mark_seen), lands(refit, mark_seen, mark_to)
+  require lands(fit, mark, mark_from), lands(Placement { orientation: way }, mark_from, mark_to)
+  claim commute(view, refit, fit, way)
+
+  prove every at: Hex {
+    every seen: Hex {
+      every from: Hex {
+        every to: Hex {
+          if lands(view, at, seen) and lands(fit, at, from) {
+            lands(refit, seen, to) == lands(Placement { orientation: way }, from, to)
+          }
+        }
+      }
+    }
+  } by {
+    lands_by_step(view, mark, mark_seen, at, seen)
+    lands_by_step(refit, mark_seen, mark_to, seen, to)
+    lands_by_step(fit, mark, mark_from, at, from)
+    lands_by_step(Placement { orientation: way }, mark_from, mark_to, from, to)
+    steps_agree(
+      view.orientation,
+      refit.orientation,
+      fit.orientation,
+      way,
+      step(mark, at),
+      step(mark_from, from),
+    )
+  }
+}
+
+proof fn layouts_turn(
+  first: Honeycomb,
+  moved: Honeycomb,
+  view: Placement,
+  mirror: Mirror,
+  slide: Placement,
+  other: Mirror,
+  other_slide: Placement,
+) {
+  require is_view_of(moved, first, view), is_only_fit(slide, first.marks, mirror.landmarks)
+  require is_only_way(slide.orientation, first.marks, mirror.landmarks)
+  require mirror.is_laid_out_by(first, slide), other.is_laid_out_by(moved, other_slide)
+  claim mirror.turns_into(other, view.orientation)
+
+  only_way_needs_a_mark(slide.orientation, first.marks, mirror.landmarks)
+  prove first.marks.size > 0 and moved.marks.size > 0
+  prove uses_each_letter_once(first.marks)
+  prove every anchor in first.marks {
+    every seen in moved.marks {
+      if anchor.letter == seen.letter
+          and lands(slide, anchor.at, hex.origin)
+          and lands(other_slide, seen.at, hex.origin) {
+        commute(view, other_slide, slide, view.orientation)
+      }
+    }
+  } by {
+    mark_commutes(
+      view, other_slide, slide, view.orientation, anchor.at, seen.at, hex.origin, hex.origin,
+    )
+  }
+
+  prove commute(view, other_slide, slide, view.orientation)
+}
+
+// A map and its view, with the mirrors that they're fitted to.
+spec data Pair {
+  map: Honeycomb,
+  moved: Honeycomb,
+  view: Placement,
+  mirror: Mirror,
+  other: Mirror,
+  way: Orientation,
+}
+
+spec fn Pair.is_alike(self) -> Bool {
+  is_view_of(@moved, @map, @view) and @mirror.turns_into(@other, @way)
+}
+
+proof fn views_line_up(pair: Pair, fit: Orientation, refit: Orientation) {
+  require pair.is_alike(), agree(pair.view.orientation, refit, fit, pair.way)
+  claim lines_up(refit, pair.moved.marks, pair.other.landmarks)
+    == lines_up(fit, pair.map.marks, pair.mirror.landmarks)
+
+  prove every a in pair.map.marks {
+    every b in pair.map.marks {
+      every a_seen in pair.moved.marks {
+        every b_seen in pair.moved.marks {
+          if a.letter == a_seen.letter
+              and b.letter == b_seen.letter
+              and lands(pair.view, a.at, a_seen.at)
+              and lands(pair.view, b.at, b_seen.at) {
+            alignment.are_in_step(refit, a_seen, b_seen, pair.other.landmarks)
+              == alignment.are_in_step(fit, a, b, pair.mirror.landmarks)
+          }
+        }
+      }
+    }
+  } by {
+    if pair.mirror.landmarks.get(a.letter) is some(a_from)
+        and pair.mirror.landmarks.get(b.letter) is some(b_from)
+        and pair.other.landmarks.get(a.letter) is some(a_to)
+        and pair.other.landmarks.get(b.letter) is some(b_to) {
+      lands_by_step(pair.view, a.at, a_seen.at, b.at, b_seen.at)
+      lands_by_step(Placement { orientation: pair.way }, a_from, a_to, b_from, b_to)
+      steps_agree(
+        pair.view.orientation,
+        refit,
+        fit,
+        pair.way,
+        step(a.at, b.at),
+        step(a_from, b_from),
+      )
+    }
+  }
+}
+
+// The view lines up in just one way too, which is the one that agrees with the map's.
+proof fn only_ways_agree(pair: Pair, fit: Orientation, refit: Orientation) {
+  require pair.is_alike(), is_only_way(fit, pair.map.marks, pair.mirror.landmarks)
+  claim lines_up(refit, pair.moved.marks, pair.other.landmarks)
+    == agree(pair.view.orientation, refit, fit, pair.way)
+
+  undo_cancels(pair.way, then(pair.view.orientation, refit))
+  views_line_up(pair, then(then(pair.view.orientation, refit), undo(pair.way)), refit)
+  if agree(pair.view.orientation, refit, fit, pair.way) { views_line_up(pair, fit, refit) }
+}
+
+proof fn fits_commute(pair: Pair, fit: Placement, refit: Placement) {
+  require pair.is_alike(), is_only_way(fit.orientation, pair.map.marks, pair.mirror.landmarks)
+  require fits(fit, pair.map.marks, pair.mirror.landmarks)
+  require fits(refit, pair.moved.marks, pair.other.landmarks)
+  claim commute(pair.view, refit, fit, pair.way)
+
+  fit_lines_up(refit, pair.moved.marks, pair.other.landmarks)
+  only_ways_agree(pair, fit.orientation, refit.orientation)
+  only_way_needs_a_mark(fit.orientation, pair.map.marks, pair.mirror.landmarks)
+  mark = pair.map.marks[0]
+  if pair.moved.marks.first_where(
+    each => each.letter == mark.letter and lands(pair.view, mark.at, each.at)
+  ) is some(seen)
+      and pair.mirror.landmarks.get(mark.letter) is some(from)
+      and pair.other.landmarks.get(mark.letter) is some(to) {
+    mark_commutes(pair.view, refit, fit, pair.way, mark.at, seen.at, from, to)
+  }
+}
+
+proof fn only_way_needs_a_mark(way: Orientation, marks: [Mark], landmarks: Landmarks) {
+  require is_only_way(way, marks, landmarks)
+  claim marks.size > 0
+
+  prove marks.size > 0
+    or lines_up(Orientation { ..way, is_flipped: not way.is_flipped }, marks, landmarks)
+}
+
+proof fn view_has_no_fault(pair: Pair, fit: Placement, reason: Reason) {
+  require pair.is_alike(), pair.mirror.takes(pair.map, fit)
+  require is_only_way(fit.orientation, pair.map.marks, pair.mirror.landmarks)
+  claim not reason.is_true_of(pair.moved, pair.other)
+
+  expected = then(undo(pair.view.orientation), then(fit.orientation, pair.way))
+  prove every refit: Orientation {
+    lines_up(refit, pair.moved.marks, pair.other.landmarks) == (refit == expected)
+  } by {
+    only_ways_agree(pair, fit.orientation, refit)
+    undo_cancels(pair.view.orientation, then(fit.orientation, pair.way))
+    undo_cancels(pair.view.orientation, refit)
+  }
+
+  prove lines_up(expected, pair.moved.marks, pair.other.landmarks)
+  prove every refit: Placement {
+    every segment in pair.moved.segments {
+      if fits(refit, pair.moved.marks, pair.other.landmarks) {
+        has_place_for(pair.other.conditions, segment.at, refit)
+      }
+    }
+  } by {
+    fits_commute(pair, fit, refit)
+    prove every source in pair.map.segments {
+      every from: Hex {
+        if lands(pair.view, source.at, segment.at)
+            and lands(fit, source.at, from)
+            and pair.mirror.conditions.has(from) {
+          has_place_for(pair.other.conditions, segment.at, refit)
+        }
+      }
+    } by {
+      prove has_place_for(pair.other.conditions, from, Placement { orientation: pair.way })
+    }
+  }
+}
+
+proof fn view_shows_the_same(
+  pair: Pair,
+  fit: Placement,
+  refit: Placement,
+  from: Hex,
+  to: Hex,
+  condition: Condition,
+) {
+  require pair.is_alike(), pair.mirror.takes(pair.map, fit)
+  require is_only_way(fit.orientation, pair.map.marks, pair.mirror.landmarks)
+  require fits(refit, pair.moved.marks, pair.other.landmarks)
+  require lands(Placement { orientation: pair.way }, from, to)
+  claim shows(pair.moved.segments, refit, to, condition)
+    == shows(pair.map.segments, fit, from, condition)
+
+  fits_commute(pair, fit, refit)
+  prove every seen in pair.moved.segments {
+    every source in pair.map.segments {
+      every place: Hex {
+        if lands(pair.view, source.at, seen.at) and lands(fit, source.at, place) {
+          lands(refit, seen.at, to) == (place == from)
+        }
+      }
+    }
+  } by {
+    lands_by_step(Placement { orientation: pair.way }, from, to, place, to)
+  }
+}
