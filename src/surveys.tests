@@ -1,0 +1,145 @@
+// Whole runs on drawn mirrors, with every byte of the output compared with the model's.
+
+import random { Rng }
+import server/scenarios { CommandResult, run_command, write_file }
+import ./main
+import ./model { Cell, Sheet, Side, Spot }
+
+fn one_of(edit rng: Rng, chances: [F64]) -> F64 { chances[rng.below(chances.size)] }
+
+fn any_side(edit rng: Rng) -> Side { Side { is_flipped: rng.chance(0.5), turns: rng.below(6) } }
+
+// A hexagon of up to 91 places, which may have holes and lack a row, with three to six marks.
+fn any_mirror(edit rng: Rng) -> List<Cell> {
+  radius = rng.between(2, 5)
+  holes = one_of(edit rng, [0.0, 0.1, 0.4])
+  missing_row = rng.between(-radius, 3 * radius)
+  var cells = List<Cell>()
+  for y in -radius..=radius {
+    width = 2 * radius - y.abs()
+    for x in -width..=width by 2 {
+      if (x, y) != (0, 0) and (y == missing_row or rng.chance(holes)) { continue }
+      cells.push(Cell { at: Spot { x, y }, symbol: '?' })
+    }
+  }
+
+  rng.shuffle(edit cells)
+  count = min(rng.between(3, 6), cells.size)
+  for i, letter in rng.sample("ABCDEFGHIJKLMNOPQRSTUVWXY".char_list(), count) {
+    cells[i].mark = letter
+  }
+
+  cells
+}
+
+// A later crew may leave out segments and marks.
+fn any_part(edit rng: Rng, mirror: [Cell]) -> List<Cell> {
+  shown = one_of(edit rng, [0.2, 0.7, 1.0])
+  var cells = copy mirror[..1]
+  for cell in mirror[1..] {
+    if cell.mark is none {
+      if rng.chance(shown) { cells.push(cell) }
+    } else {
+      cells.push(Cell { ..cell, mark: if rng.chance(0.85) { cell.mark } else { none } })
+    }
+  }
+
+  cells
+}
+
+// A crew may add a segment, put a mark on the wrong one, or make a mark up.
+fn slip(edit rng: Rng, edit cells: List<Cell>) {
+  i = rng.below(cells.size)
+  match rng.below(3) {
+    0 => {
+      at = Spot { x: cells[i].at.x + 2, y: cells[i].at.y }
+      if not cells.any(cell => cell.at == at) { cells.push(Cell { at, symbol: '?' }) }
+    }
+    1 => (cells[0].mark, cells[i].mark) = (cells[i].mark, cells[0].mark)
+    else => cells[i].mark = 'Z'
+  }
+}
+
+fn any_sheets(edit rng: Rng) -> List<Sheet> {
+  mirror = any_mirror(edit rng)
+  dirt = one_of(edit rng, [0.0, 0.05, 0.15, 0.3, 0.6])
+  var sheets = List<Sheet>()
+  for i in 0..rng.between(1, 4) {
+    var cells = if i == 0 { copy mirror } else { any_part(edit rng, mirror) }
+    if i > 0 and rng.chance(0.2) { slip(edit rng, edit cells) }
+
+    hidden = one_of(edit rng, [0.0, 0.3, 0.8])
+    for edit cell in cells {
+      cell.symbol = if rng.chance(hidden) { '?' } else if rng.chance(dirt) { '*' } else { '.' }
+    }
+
+    sheets.push(Sheet { name: "map{i}", cells: model.seen_from(cells, any_side(edit rng)) })
+  }
+
+  sheets
+}
+
+fn run_on(sheets: [Sheet], view: Side) -> CommandResult {
+  for sheet in sheets { write_file(sheet.name, model.picture(sheet.cells)) }
+  flip = if view.is_flipped { "--flip" } else { "" }
+  run_command("{sheets.map(sheet => sheet.name).join(" ")} {flip} --turn {view.turns}")
+}
+
+// Returns what the program printed.
+fn expect_as_modeled(seed: u64) -> Text {
+  var rng = random.new(seed)
+  sheets = any_sheets(edit rng)
+  view = any_side(edit rng)
+  result = run_on(sheets, view)
+  survey = model.survey(sheets) catch refused {
+    expect result == CommandResult { exit_code: 1, stderr: "honeycomb: {refused.message}\n" }
+    return result.stderr
+  }
+
+  plan = survey.plan_in(result.stdout)
+  expect result == CommandResult { stdout: survey.report(plan, view) }
+
+  // Neither the view nor the later crews' sides and order move a segment to another batch.
+  var others = copy sheets
+  rng.shuffle(edit others[1..])
+  for edit sheet in others[1..] {
+    sheet.cells = model.seen_from(sheet.cells, any_side(edit rng))
+  }
+
+  other_view = any_side(edit rng)
+  expect run_on(others, other_view)
+    == CommandResult { stdout: model.survey(others).report(plan, other_view) }
+
+  result.stdout
+}
+
+test "a drawn survey gets the model's report, or its refusal" (seed: u64) with scenarios {
+  set_time_limit(120s)
+  scenarios.run(main.main, autostart: false, () => { _ = expect_as_modeled(seed) })
+}
+
+// Whether a list with this heading runs to a second line.
+fn has_long_list(report: Str, heading: Str) -> Bool {
+  lines = report.lines()
+  any i in 2..lines.size {
+    lines[i - 2].starts_with(heading) and lines[i].starts_with("  (")
+  }
+}
+
+test "the drawn surveys reach each kind of report and refusal" with scenarios {
+  set_time_limit(120s)
+  scenarios.run(main.main, autostart: false, () => {
+    printed = List.filled_by(100, seed => expect_as_modeled(u64(seed)))
+    for heading in ["Batch 1", "Batch 2", "Batch 3", "Clean in", "Not seen in"] {
+      expect printed.any(text => has_long_list(text, heading) and text.contains("Honeycomb, flip"))
+    }
+
+    for count in 1..=3 { expect printed.any(text => text.count("\nBatch ") == count) }
+    expect printed.any(text => text.count("Clean in") > 1)
+    for words in [
+      "No segment is due", "\n-\n", "ambiguous", "no turn", "mark Z", "no segment there",
+    ] {
+      expect printed.any(text => text.contains(words))
+    }
+  })
+}
