@@ -114,3 +114,38 @@ test "a missing file or a wrong command line exits with 2" with scenarios {
     expect run_command("--help").stdout.contains("usage")
   })
 }
+
+// Worked out by hand, since the model in model.tests could share a misreading with the program.
+test "long lists wrap after eight, and keep their coordinates in a flipped view" with scenarios {
+  expected = """
+    Honeycomb, flipped: 1 clean (.), 10 dirty (*), 9 not seen (?)
+
+      *   *   *   *   *   *   *   *   *B  *A
+    ?   ?   ?   ?   ?   ?   ?   ?   ?   .C
+
+    Clean in west, but dirty in another map: 1 segment
+      (0,0)
+    Clean in below, but dirty in another map: 9 segments
+      (1,0) (2,0) (3,0) (4,0) (5,0) (6,0) (7,0) (8,0)
+      (9,0)
+    Not seen in any map: 9 segments
+      (1,1) (2,1) (3,1) (4,1) (5,1) (6,1) (7,1) (8,1)
+      (9,1)
+
+    Cleaning batches
+
+      2   1   2   1   2   1   2   1   2B  1A
+    ?   ?   ?   ?   ?   ?   ?   ?   ?   .C
+
+    Batch 1: 5 segments
+      (0,0) (2,0) (4,0) (6,0) (8,0)
+    Batch 2: 5 segments
+      (1,0) (3,0) (5,0) (7,0) (9,0)
+
+    """
+  with_tool(() => {
+    write_file("west", ".A  *B{"  * ".repeat(8)}\n  ?C{"  ? ".repeat(9)}\n")
+    write_file("below", "{".   ".repeat(8)}.B  *A\n{" ".repeat(34)}.C\n")
+    expect run_command("west below --flip").stdout.cut_text("\n\n").1 == expected
+  })
+}

@@ -227,6 +227,12 @@ pub fn reconcile(maps: [Honeycomb]) -> Mirror {
 }
 
 pub fn Mirror.honeycomb(self) -> Honeycomb {
+  claim result.segments.size == @conditions.size and result.marks.size == @landmarks.size
+  claim every at, condition in @conditions { result.segments.has(Segment { at, condition }) }
+  claim every segment in result.segments { @conditions.get(segment.at) == segment.condition }
+  claim every letter, at in @landmarks { result.marks.has(Mark { letter, at }) }
+  claim every mark in result.marks { @landmarks.get(mark.letter) == mark.at }
+
   Honeycomb {
     segments: @conditions.map((at, condition) => Segment { at, condition }),
     marks: @landmarks.map((letter, at) => Mark { letter, at }),
@@ -260,6 +266,10 @@ pub fn Mirror.cleaning_batches(self) -> List<Set<Hex>> {
 
 // Returns the segments that one of the merged maps shows as clean, though another shows them dirty.
 pub fn Mirror.overruled(self, map: Honeycomb, placement: Placement) -> Set<Hex> {
+  claim every at: Hex {
+    result.has(at) == (shows(map.segments, placement, at, :clean) and @conditions.get(at) == :dirty)
+  }
+
   segments = map.moved(placement).segments.filter(segment => {
     segment.condition == :clean and @conditions[segment.at] == :dirty
   })

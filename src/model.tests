@@ -72,7 +72,7 @@ fn fits(sheet: Sheet, mirror: [Cell]) -> List<Fit> {
     side = Side { is_flipped: i >= 6, turns: i % 6 }
     var cells = turned(sheet.cells, side)
     if cells.last_where(cell => cell.mark is not none) is some(marked)
-      and mirror.first_where(cell => cell.mark == marked.mark) is some(actual) {
+        and mirror.first_where(cell => cell.mark == marked.mark) is some(actual) {
       slide = marked.at.minus(actual.at)
       cells = cells.map(cell => Cell { ..cell, at: cell.at.minus(slide) })
     }
@@ -173,7 +173,10 @@ pub fn Survey.plan_in(self, report: Str) -> List<List<Spot>> {
 fn listing(heading: Str, spots: [Spot]) -> Text {
   if spots.is_empty() { return "" }
   var text = "{heading}: {spots.size} segment{if spots.size == 1 { "" } else { "s" }}"
-  for i, at in spots { text.add("{if i % 8 == 0 { "\n " } else { "" }} {at.name()}") }
+  for i, at in spots {
+    text.add("{if i % 8 == 0 { "\n " } else { "" }} {at.name()}")
+  }
+
   text + "\n"
 }
 

@@ -1,7 +1,9 @@
 // Words and draws the result for the crew.
 
+import ./alignment { lands }
+import ./batches { times_removed }
 import ./drawing
-import ./hex { Hex, Orientation }
+import ./hex { Hex, Orientation, Placement }
 import ./honeycomb { Honeycomb }
 import ./mirror { Mirror }
 
@@ -17,10 +19,16 @@ fn describe(orientation: Orientation) -> Text {
   }
 }
 
+fn in_reading_order(places: Set<Hex>) -> List<Hex> {
+  claim result.size == places.size and every at: Hex { result.has(at) == places.has(at) }
+
+  places.keys().sorted_by(at => (at.r, at.q))
+}
+
 // Lists coordinates in the first map's reading order, under a heading that counts them.
 fn listing(heading: Str, places: Set<Hex>) -> Text {
   var text = "{heading}: {places.size.with_noun("segment", "segments")}\n"
-  for line in places.keys().sorted_by(at => (at.r, at.q)).chunks(places_per_line) {
+  for line in in_reading_order(places).chunks(places_per_line) {
     text.add("  {line.map(at => "{at}").join(" ")}\n")
   }
 
@@ -60,16 +68,67 @@ fn doubts_section(merged: Mirror, maps: [Honeycomb], names: [Text]) -> Text {
   text
 }
 
-fn batches_section(merged: Mirror, view: Orientation) -> Text {
-  batches = merged.cleaning_batches()
-  if batches.is_empty() { return "No segment is due for cleaning.\n" }
+// Whether the picture numbers this segment as one of the batch at `index`.
+spec fn has_digit(digits: Map<Hex, u8>, at: Hex, view: Orientation, index: Int) -> Bool {
+  any to: Hex {
+    lands(Placement { orientation: view }, at, to)
+      and digits.get(to) is some(digit)
+      and digit == '1' + index
+  }
+}
 
-  var digits = Map<Hex, u8>(), listings = ""
-  for i, batch in batches {
-    for at in batch { digits[view.apply(at)] = u8('1') + u8(i) }
-    listings.add(listing("Batch {i + 1}", batch))
+// Returns the digit for each segment that's due, by its place in the picture.
+fn digits_for(plan: [Set<Hex>], view: Orientation) -> Map<Hex, u8> {
+  proved require plan.size <= 9 and every at: Hex { times_removed(plan, at) <= 1 }
+
+  // A segment gets the digit of the batch that lists it, and nothing else gets a digit.
+  claim every i, batch in plan {
+    every at in batch { has_digit(result, at, view, i) }
   }
 
+  claim every to, _ in result {
+    any batch in plan {
+      any at in batch { lands(Placement { orientation: view }, at, to) }
+    }
+  }
+
+  var digits = Map<Hex, u8>()
+  for i, batch in plan {
+    invariant every j in 0..i {
+      every at in plan[j] { has_digit(digits, at, view, j) }
+    }
+
+    prove every j in 0..i {
+      every at in plan[j] { not batch.has(at) }
+    }
+
+    for at in batch {
+      invariant every j in 0..i {
+        every done in plan[j] { has_digit(digits, done, view, j) }
+      }
+
+      invariant every done in batch { _rest.has(done) or has_digit(digits, done, view, i) }
+
+      to = view.apply(at)
+      prove every other: Hex {
+        lands(Placement { orientation: view }, other, to) == (other == at)
+      }
+
+      digits[to] = u8('1') + u8(i)
+    }
+  }
+
+  digits
+}
+
+fn batches_section(merged: Mirror, view: Orientation) -> Text {
+  plan = merged.cleaning_batches()
+  if plan.is_empty() { return "No segment is due for cleaning.\n" }
+
+  var listings = ""
+  for i, batch in plan { listings.add(listing("Batch {i + 1}", batch)) }
+
+  digits = digits_for(plan, view)
   picture = drawing.draw_with(merged.honeycomb().oriented(view), segment => {
     digits.get(segment.at) else segment.condition.symbol
   })
