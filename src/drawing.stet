@@ -48,6 +48,11 @@ pub fn Drawing.position_of(self, at: Hex) -> Position {
   Position { line: @start.line + at.r, column: @start.column + column_of(at) }
 }
 
+// Whether a map that starts at `start` has the place `at` on this line and in this column.
+pub spec fn is_written_at(at: Hex, start: Position, line: Int, column: Int) -> Bool {
+  line == start.line + at.r and column == start.column + 4 * at.q + 2 * at.r
+}
+
 // Returns none if the position is between the grid's segments.
 fn hex_at(position: Position, start: Position) -> Hex? {
   r = position.line - start.line
@@ -61,6 +66,48 @@ fn condition_of(symbol: u8) -> Condition? {
   }
 
   none
+}
+
+// Whether each `.`, `*` and `?` in a row became a segment, in its place and with its condition.
+spec fn is_row_read(row: [u8], line: Int, segments: [Segment], start: Position?) -> Bool {
+  every index, symbol in row {
+    if symbol is '.' | '*' | '?' {
+      start is some(first) and any segment in segments {
+        stands_for(symbol, segment.condition) and is_written_at(segment.at, first, line, index + 1)
+      }
+    }
+  }
+}
+
+spec fn stands_for(symbol: u8, condition: Condition) -> Bool {
+  (symbol, condition) is ('.', :clean) | ('*', :dirty) | ('?', :unseen)
+}
+
+// Whether a segment is written in this row.
+spec fn is_in_row(segment: Segment, row: [u8], line: Int, start: Position?) -> Bool {
+  start is some(first) and any index, symbol in row {
+    stands_for(symbol, segment.condition) and is_written_at(segment.at, first, line, index + 1)
+  }
+}
+
+// Whether a mark's letter is written in this row, right after the segment that it's on.
+spec fn is_mark_in_row(mark: Mark, row: [u8], line: Int, start: Position?) -> Bool {
+  start is some(first) and any index, symbol in row {
+    Int(mark.letter) == symbol and is_written_at(mark.at, first, line, index)
+  }
+}
+
+spec fn are_marks_read(row: [u8], marks: [Mark]) -> Bool {
+  every symbol in row {
+    if symbol is 'A'..='Z' {
+      any mark in marks { Int(mark.letter) == symbol }
+    }
+  }
+}
+
+// Returns a text's lines, without their comments.
+spec fn rows_of(text: [u8]) -> [[u8]] {
+  (text.strip_prefix(byte_order_mark) else text).parts('\n').map(line => line.cut('#').0)
 }
 
 // What has been read so far. There's no start until the first segment.
@@ -84,7 +131,26 @@ fn Reader.add_mark(edit self, position: Position, letter: Char) {
 }
 
 fn Reader.add_row(edit self, line: Int, row: [u8]) {
+  claim if succeeds { is_row_read(row, line, @map.segments, @start) }
+  claim (old @start) is none or @start == old @start
+  claim every segment in old @map.segments { @map.segments.has(segment) }
+  claim every segment in @map.segments {
+    (old @map.segments).has(segment) or is_in_row(segment, row, line, @start)
+  }
+
+  claim if succeeds { are_marks_read(row, @map.marks) }
+  claim every mark in old @map.marks { @map.marks.has(mark) }
+  claim every mark in @map.marks {
+    (old @map.marks).has(mark) or is_mark_in_row(mark, row, line, @start)
+  }
+
   for index, symbol in row {
+    invariant if index > 0 and row[index - 1] is '.' | '*' | '?' {
+      @start is some(first)
+        and @map.segments.last() is some(last)
+        and is_written_at(last.at, first, line, index)
+    }
+
     position = Position { line, column: index + 1 }
     if condition_of(symbol) is some(condition) {
       @add_segment(position, condition)
@@ -102,8 +168,49 @@ fn Reader.add_row(edit self, line: Int, row: [u8]) {
 
 // Takes bytes, so that a comment may be in any encoding.
 pub fn parse(text: [u8]) -> Drawing {
+  // No segment is skipped, misplaced or misread.
+  claim if succeeds {
+    every i, row in rows_of(text) { is_row_read(row, i + 1, result.map.segments, result.start) }
+  }
+
+  // None is made up, or taken from a comment.
+  claim if succeeds {
+    every segment in result.map.segments {
+      any i, row in rows_of(text) { is_in_row(segment, row, i + 1, result.start) }
+    }
+  }
+
+  // The same goes for the marks.
+  claim if succeeds {
+    every row in rows_of(text) { are_marks_read(row, result.map.marks) }
+  }
+
+  claim if succeeds {
+    every mark in result.map.marks {
+      any i, row in rows_of(text) { is_mark_in_row(mark, row, i + 1, result.start) }
+    }
+  }
+
   var reader = Reader {}, line = 0, last_row: Int? = none
+  spec lines = (text.strip_prefix(byte_order_mark) else text).parts('\n')
   for whole_line in (text.strip_prefix(byte_order_mark) else text).split('\n') {
+    invariant line >= 0 and line + _rest.remaining().size == lines.size
+    invariant every i, each in _rest.remaining() { each == lines[line + i] }
+    invariant every i in 0..line {
+      is_row_read(rows_of(text)[i], i + 1, reader.map.segments, reader.start)
+    }
+
+    invariant every segment in reader.map.segments {
+      any i in 0..line { is_in_row(segment, rows_of(text)[i], i + 1, reader.start) }
+    }
+
+    invariant every i in 0..line { are_marks_read(rows_of(text)[i], reader.map.marks) }
+    invariant every mark in reader.map.marks {
+      any i in 0..line { is_mark_in_row(mark, rows_of(text)[i], i + 1, reader.start) }
+    }
+
+    prove whole_line == lines[line]
+    prove rows_of(text)[line] == whole_line.cut('#').0
     line += 1
     row = whole_line.cut('#').0.trim_end()
     if row.is_empty() { continue }

@@ -84,3 +84,25 @@ test "what's drawn reads back as the same map" (cells: List<(Near, Near, Conditi
   expect found.segments == map.segments.sorted_by(each => (each.at.r, each.at.q))
   expect found.marks.sorted_by(mark => mark.letter) == map.marks
 }
+
+type Margin = Int where 0 <= it <= 5
+
+test "margins, comments, line endings and written gaps change nothing but positions" (
+  top: Margin,
+  left: Margin,
+  has_comments: Bool,
+  has_returns: Bool,
+  has_gaps: Bool,
+) {
+  plain = "  .A  *\n?       *B\n-\n.Z      ?"
+  ending = (if has_comments { " # not *C\t." } else { "" })
+    + if has_returns { "\r\n" } else { "\n" }
+  var text = ending.repeat(top)
+  for row in plain.lines() {
+    text.add(" ".repeat(left) + row.replace("      ", if has_gaps { "  -   " } else { "      " }))
+    text.add(ending)
+  }
+
+  expect parse(text + ending)
+    == Drawing { map: parse(plain).map, start: Position { line: top + 1, column: left + 3 } }
+}
