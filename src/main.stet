@@ -36,6 +36,13 @@ fn explain(refusal: Refusal, refused: Drawing) -> Text {
 }
 
 fn run(options: Options) {
+  // A crew never gets a plan that leaves out a map which was refused or couldn't be read.
+  claim before io.with_stdout(_) {
+    read_map never failed and mirror.reconcile never failed and mirror.reconcile returned _
+  }
+
+  claim before mirror.reconcile(all) { all.size == options.maps.size }
+
   drawings = options.maps.map(file => read_map(file))
   maps = drawings.map(each => each.map)
   merged = mirror.reconcile(maps) catch refusal {
