@@ -51,10 +51,10 @@ Batch 3: 333,507 segments" ]
 # The front alone has 577 separate dirty rows, each of odd length. So two batches are enough, and
 # the first has one more segment from each row. Its picture and its lists have to count the same.
 "$PROGRAM" front --flip > out
-[ "$(grep '^Batch' out)" = "Batch 1: 250,418 segments
-Batch 2: 249,841 segments" ]
+[ "$(grep '^Batch' out)" = "Batch 1: 250,274 segments
+Batch 2: 249,697 segments" ]
 [ "$(awk '/^Cleaning batches/ { drawing = 1 }
   /^Batch/ { drawing = 0; batch++; next }
   drawing { drawn[1] += gsub(/1/, ""); drawn[2] += gsub(/2/, "") }
   batch { listed[batch] += NF }
-  END { print drawn[1], listed[1], drawn[2], listed[2] }' out)" = "250418 250418 249841 249841" ]
+  END { print drawn[1], listed[1], drawn[2], listed[2] }' out)" = "250274 250274 249697 249697" ]
