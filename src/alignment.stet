@@ -148,8 +148,6 @@ pub fn align(marks: [Mark], landmarks: Landmarks) -> Placement {
     // one.
     prove fits(Placement {}, marks, landmarks)
     prove fits(Placement { orientation: Orientation { turns: 1 } }, marks, landmarks)
-    prove lines_up(Orientation {}, marks, landmarks)
-    prove lines_up(Orientation { turns: 1 }, marks, landmarks)
     fail Misfit.ambiguous
   }
 

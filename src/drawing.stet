@@ -195,7 +195,6 @@ pub fn parse(text: [u8]) -> Drawing {
   spec lines = (text.strip_prefix(byte_order_mark) else text).parts('\n')
   for whole_line in (text.strip_prefix(byte_order_mark) else text).split('\n') {
     invariant line >= 0 and line + _rest.remaining().size == lines.size
-    invariant every i, each in _rest.remaining() { each == lines[line + i] }
     invariant every i in 0..line {
       is_row_read(rows_of(text)[i], i + 1, reader.map.segments, reader.start)
     }
@@ -210,7 +209,6 @@ pub fn parse(text: [u8]) -> Drawing {
     }
 
     prove whole_line == lines[line]
-    prove rows_of(text)[line] == whole_line.cut('#').0
     line += 1
     row = whole_line.cut('#').0.trim_end()
     if row.is_empty() { continue }

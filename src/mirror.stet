@@ -209,7 +209,6 @@ pub fn reconcile(maps: [Honeycomb]) -> Mirror {
   for map_index, map in maps {
     invariant mirror.placements.size == map_index
     invariant every at: Hex { mirror.conditions.has(at) == empty.conditions.has(at) }
-    invariant every i in 0..map_index { empty.takes(maps[i], mirror.placements[i]) }
 
     placement = alignment.align(map.marks, mirror.landmarks) catch misfit {
       fail Refusal { map_index, reason: :misfit(misfit) }

@@ -56,9 +56,6 @@ proof fn step_is_forced(
 
   prove every other: Set<Hex> {
     if is_split(other, search.due) { search.agrees_with(other, reached, chosen) }
-  } by {
-    prove other.has(at) != other.has(next)
-    prove search.agrees_with(other, reached_before, chosen_before)
   }
 }
 

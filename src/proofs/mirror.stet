@@ -13,6 +13,4 @@ proof fn first_map_only_slides(first: Honeycomb, mirror: Mirror, slide: Placemen
       if a.letter == b.letter { a.at == b.at }
     }
   }
-
-  prove fits(slide, first.marks, mirror.landmarks)
 }

@@ -1,4 +1,6 @@
-// Lemmas for standpoints.stet.
+// Lemmas for standpoints.stet. A segment has two routes to the turned mirror: by its `view` and
+// then the view's `refit`, or by its map's `fit` and then the `way` that the mirror turned. The
+// marks take both routes to the same place, so the orientations agree, and so does every segment.
 
 part of mirror
 
@@ -56,8 +58,6 @@ proof fn true_map_has_no_fault(
     }
   } by {
     fit_lines_up(fit, map.marks, mirror.landmarks)
-    prove fit.orientation == undo(view.orientation)
-    prove fits(slide, first.marks, mirror.landmarks)
     mark = map.marks[0]
     if first.marks.first_where(each => each.letter == mark.letter) is some(known)
         and mirror.landmarks.get(mark.letter) is some(landmark)
@@ -68,7 +68,6 @@ proof fn true_map_has_no_fault(
         lands_by_step(view, known.at, mark.at, source.at, segment.at)
         lands_by_step(slide, known.at, landmark, source.at, to)
         lands_by_step(fit, mark.at, landmark, segment.at, to)
-        undo_restores(view.orientation, step(known.at, source.at))
       }
     }
   }
@@ -100,15 +99,9 @@ proof fn steps_agree(
   require agree(view, refit, fit, way)
   claim (u.oriented(view).oriented(refit) == v.oriented(way)) == (u.oriented(fit) == v)
 
-  then_does_both(view, refit, u)
   then_does_both(fit, way, u)
   undo_restores(way, u.oriented(fit))
   undo_restores(way, v)
-}
-
-proof fn undo_cancels(a: Orientation, b: Orientation) {
-  claim then(a, then(undo(a), b)) == b, then(undo(a), then(a, b)) == b
-  claim then(then(b, undo(a)), a) == b
 }
 
 // Whether every segment reaches the same place by way of its view as by way of the mirror.
@@ -153,6 +146,7 @@ proof fn mark_commutes(
       }
     }
   } by {
+    // Measured from the mark, each of the four placements is just its orientation.
     lands_by_step(view, mark, mark_seen, at, seen)
     lands_by_step(refit, mark_seen, mark_to, seen, to)
     lands_by_step(fit, mark, mark_from, at, from)
@@ -182,23 +176,9 @@ proof fn layouts_turn(
   require mirror.is_laid_out_by(first, slide), other.is_laid_out_by(moved, other_slide)
   claim mirror.turns_into(other, view.orientation)
 
-  only_way_needs_a_mark(slide.orientation, first.marks, mirror.landmarks)
-  prove first.marks.size > 0 and moved.marks.size > 0
   prove uses_each_letter_once(first.marks)
-  prove every anchor in first.marks {
-    every seen in moved.marks {
-      if anchor.letter == seen.letter
-          and lands(slide, anchor.at, hex.origin)
-          and lands(other_slide, seen.at, hex.origin) {
-        commute(view, other_slide, slide, view.orientation)
-      }
-    }
-  } by {
-    mark_commutes(
-      view, other_slide, slide, view.orientation, anchor.at, seen.at, hex.origin, hex.origin,
-    )
-  }
 
+  // Both layouts have the same mark at the origin, since it's the first in the alphabet.
   prove commute(view, other_slide, slide, view.orientation)
 }
 
@@ -240,7 +220,6 @@ proof fn views_line_up(pair: Pair, fit: Orientation, refit: Orientation) {
         and pair.mirror.landmarks.get(b.letter) is some(b_from)
         and pair.other.landmarks.get(a.letter) is some(a_to)
         and pair.other.landmarks.get(b.letter) is some(b_to) {
-      lands_by_step(pair.view, a.at, a_seen.at, b.at, b_seen.at)
       lands_by_step(Placement { orientation: pair.way }, a_from, a_to, b_from, b_to)
       steps_agree(
         pair.view.orientation,
@@ -260,9 +239,7 @@ proof fn only_ways_agree(pair: Pair, fit: Orientation, refit: Orientation) {
   claim lines_up(refit, pair.moved.marks, pair.other.landmarks)
     == agree(pair.view.orientation, refit, fit, pair.way)
 
-  undo_cancels(pair.way, then(pair.view.orientation, refit))
   views_line_up(pair, then(then(pair.view.orientation, refit), undo(pair.way)), refit)
-  if agree(pair.view.orientation, refit, fit, pair.way) { views_line_up(pair, fit, refit) }
 }
 
 proof fn fits_commute(pair: Pair, fit: Placement, refit: Placement) {
@@ -271,7 +248,6 @@ proof fn fits_commute(pair: Pair, fit: Placement, refit: Placement) {
   require fits(refit, pair.moved.marks, pair.other.landmarks)
   claim commute(pair.view, refit, fit, pair.way)
 
-  fit_lines_up(refit, pair.moved.marks, pair.other.landmarks)
   only_ways_agree(pair, fit.orientation, refit.orientation)
   only_way_needs_a_mark(fit.orientation, pair.map.marks, pair.mirror.landmarks)
   mark = pair.map.marks[0]
@@ -302,8 +278,6 @@ proof fn view_has_no_fault(pair: Pair, fit: Placement, reason: Reason) {
     lines_up(refit, pair.moved.marks, pair.other.landmarks) == (refit == expected)
   } by {
     only_ways_agree(pair, fit.orientation, refit)
-    undo_cancels(pair.view.orientation, then(fit.orientation, pair.way))
-    undo_cancels(pair.view.orientation, refit)
   }
 
   prove lines_up(expected, pair.moved.marks, pair.other.landmarks)
