@@ -22,3 +22,4 @@
 - A segment that no map saw is listed, and isn't due for cleaning.
 - A blank line or a comment line between rows is refused, since it could shift the rows below. A row with no segments is written as `-`.
 - A letter may mark only one segment in a map.
+- Only one fault is reported. Every file is read before any is lined up, so a misdrawn map is named ahead of an earlier one that doesn't fit.

@@ -74,21 +74,39 @@ command line, a file that can't be read or output that can't be written.
 
 Proved, for every run that finishes:
 
-- Six turns of sixty degrees, or two identical flips about any axis, restore a map exactly. No turn or
-  flip changes which segments are neighbors.
-- A map is merged only if exactly one way of turning, flipping and sliding it puts its marks on the
-  mirror's. The search for that way always finds it if there's just one.
-- A segment is dirty exactly if some map shows it dirty. It's clean exactly if some map shows it clean
-  and none shows it dirty.
-- Every dirty segment is in exactly one batch, with none of its neighbors. No other segment is in any,
-  and there are at most three batches.
+- **Reading.** If a text is read as a map, its segments and marks are just those that are written
+  outside its comments, each in its place, and each segment with its condition.
+- **Turning.** Six turns of sixty degrees, or two identical flips about any axis, restore a map exactly.
+  No turn or flip changes which segments are neighbors.
+- **The layout.** The mirror has the first map's segments and marks and no others, as they're drawn there,
+  with the mark that's first in the alphabet at `(0,0)`.
+- **Accepting.** Maps that were read are merged exactly if, for each of them, just one way of turning,
+  flipping and sliding it puts its marks on the mirror's, and that puts all its segments on the mirror.
+  So a map of any part of the mirror, from any side, is accepted if it has three marks that aren't in a
+  line. Otherwise the first map that doesn't fit is picked out, for a fault that it really has.
+- **Merging.** A segment is dirty exactly if some map shows it dirty. It's clean exactly if some map shows
+  it clean and none shows it dirty.
+- **Where a crew stood.** If maps are accepted, so are the same readings drawn from any other sides, above
+  or below, and every segment gets the same condition. Only the coordinates change, with the first map.
+- **Batches.** Every dirty segment is in exactly one batch, with none of its neighbors, and no other
+  segment is in any. There are at most three batches, and no such plan has fewer.
+- **The report's parts.** The honeycomb that's passed on for drawing is the merged one. The segments that
+  are found for "Clean in ..." and "Not seen in any map" are the right ones, and sorting a list loses and
+  repeats none. In any view, the digit that's worked out for a segment is its batch's number.
+- **No partial plan.** The report isn't printed unless every map was read and merged.
 
-Only tested:
+The proofs stop before the report's text. These are only tested:
 
-- Reading and drawing the text, taking the mirror's outline and marks from the first map, and printing
-  the report and the reasons for a refusal.
-- That a map which lines up is then accepted, unless it has a segment that the mirror lacks.
-- That no plan has fewer batches.
-- That the side from which a later map was made doesn't change the honeycomb or the batches. Whole runs
-  are compared with a separate model for this.
-- That nothing crashes, on mirrors of up to a million segments.
+- Putting those parts together: the pictures, the lists, the counts, and the words and positions in a
+  refusal. Whole runs on random mirrors of up to 91 segments are compared byte for byte with a separate
+  model (src/model.tests), in every view, with holes, partial maps and crews' slips. That checks the
+  picture's digits against the lists below it.
+- That a well drawn text is read and not refused, that a misdrawn one gets the right message, and that the
+  command line's files and options reach the proved code as they were given.
+- That the order of the later maps, and the sides they were made from, don't move a segment to another
+  batch.
+- That a run finishes and doesn't crash, on mirrors of up to a million segments. Arithmetic is checked as
+  the program runs, so an overflow would stop it and not give a wrong plan.
+
+Nothing can check that a map is true to the mirror. One whose marks are on the wrong segments, but still
+fit in one way, is believed.
