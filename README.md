@@ -90,19 +90,19 @@ Proved, for every run that finishes:
   or below, and every segment gets the same condition. Only the coordinates change, with the first map.
 - **Batches.** Every dirty segment is in exactly one batch, with none of its neighbors, and no other
   segment is in any. There are at most three batches, and no such plan has fewer.
-- **The report's parts.** The honeycomb that's passed on for drawing is the merged one. The segments that
-  are found for "Clean in ..." and "Not seen in any map" are the right ones, and sorting a list loses and
-  repeats none. In any view, the digit that's worked out for a segment is its batch's number.
+- **The report's parts.** The honeycomb that's made for drawing has just the merged segments and marks. The
+  searches for "Clean in ..." and "Not seen in any map" find the right segments, and sorting a list loses
+  and repeats none. In any view, the digit that's worked out for a segment is its batch's number.
 - **No partial plan.** The report isn't printed unless every map was read and merged.
 
 The proofs stop before the report's text. These are only tested:
 
-- Putting those parts together: the pictures, the lists, the counts, and the words and positions in a
-  refusal. Whole runs on random mirrors of up to 91 segments are compared byte for byte with a separate
-  model (src/model.tests), in every view, with holes, partial maps and crews' slips. That checks the
-  picture's digits against the lists below it.
-- That a well drawn text is read and not refused, that a misdrawn one gets the right message, and that the
-  command line's files and options reach the proved code as they were given.
+- Putting those parts together: turning and drawing the pictures, the lists, the counts, and the words and
+  positions in a refusal. Whole runs on random mirrors of up to 91 segments are compared byte for byte
+  with a separate model (src/model.tests), in every view, with holes, partial maps and crews' slips. That
+  checks the picture's digits against the lists below it.
+- That a well drawn text is read and not refused, that one which is misdrawn or repeats a letter is refused
+  with the right message, and that the command line's files and options reach the proved code as given.
 - That the order of the later maps, and the sides they were made from, don't move a segment to another
   batch.
 - That a run finishes and doesn't crash, on mirrors of up to a million segments. Arithmetic is checked as
