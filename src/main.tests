@@ -42,6 +42,14 @@ test "a map that's misdrawn is refused" with scenarios {
   })
 }
 
+test "a comment that ends with a lone CR doesn't hide the dirty row below it" with scenarios {
+  with_tool(() => {
+    write_file("mixed", ".A  .B\n  .C  .  # east\r*   *\n")
+    expect run_command("mixed")
+      == refusal("mixed: line 2, column 10: this comment has a line break that isn't LF or CR LF")
+  })
+}
+
 test "a front and a rear view are merged, and their dirty segments batched" with scenarios {
   expected = """
     Maps
