@@ -106,3 +106,40 @@ test "margins, comments, line endings and written gaps change nothing but positi
   expect parse(text + ending)
     == Drawing { map: parse(plain).map, start: Position { line: top + 1, column: left + 3 } }
 }
+
+// Each way that Unicode has to end a line, and so that an editor may show as one.
+table Ending          | text: Str {
+  line_feed           | "\n"
+  cr_lf               | "\r\n"
+  carriage_return     | "\r"
+  vertical_tab        | "\u{b}"
+  form_feed           | "\u{c}"
+  next_line           | "\u{85}"
+  line_separator      | "\u{2028}"
+  paragraph_separator | "\u{2029}"
+}
+
+test "a map is read as an editor shows it or refused, however a line ends" (remark: Text) {
+  var words = copy remark
+  for ending in Ending.all { words = words.replace(ending.text, "") }
+
+  lines = ["", "  *A  *", "?       *B", "-", "*Z      *", ""]
+  shown = parse(lines.join("\n"))
+  for ending in Ending.all {
+    for odd_line in 0..lines.size {
+      for comment in ["", "#{words}", " # Åsa… {words}"] {
+        var text = ""
+        for i, line in lines {
+          text.add(if i == odd_line { "{line}{comment}{ending.text}" } else { "{line}\n" })
+        }
+
+        found = parse(text) catch _ {
+          expect ending is not :line_feed | :cr_lf
+          continue
+        }
+
+        expect found.map == shown.map
+      }
+    }
+  }
+}
