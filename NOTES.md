@@ -21,5 +21,6 @@
 - A later map is refused if it has a segment or a mark that the first one lacks, even a segment that's written as not seen.
 - A segment that no map saw is listed, and isn't due for cleaning.
 - A blank line or a comment line between rows is refused, since it could shift the rows below. A row with no segments is written as `-`.
+- Lines end with LF or CR LF. A comment that holds another kind of line break, such as a lone CR, is refused, since a row could be hidden after it.
 - A letter may mark only one segment in a map.
 - Only one fault is reported. Every file is read before any is lined up, so a misdrawn map is named ahead of an earlier one that doesn't fit.

@@ -11,13 +11,23 @@ const gap: u8 = '-'
 
 const byte_order_mark: [u8] = [0xEF, 0xBB, 0xBF]
 
+// Only LF ends a line here, but an editor may start a new one at any of these too.
+const other_line_breaks: List<Text> = ["\r", "\u{b}", "\u{c}", "\u{85}", "\u{2028}", "\u{2029}"]
+
 // A place in a text. Both numbers count from 1.
 pub data Position { line: Int, column: Int }
 
 // A map that was read from text. Its first segment is at the origin, and was written at `start`.
 pub data Drawing { map: Honeycomb, start: Position }
 
-pub type Problem = unknown_symbol | tab | off_grid | stray_mark | repeated_mark | missing_row
+pub type Problem =
+  | unknown_symbol
+  | tab
+  | off_grid
+  | stray_mark
+  | repeated_mark
+  | missing_row
+  | run_on_comment
 
 table Problem.message(self) -> Str {
   :unknown_symbol => "expected . for clean, * for dirty, ? for not seen or - for a gap"
@@ -26,6 +36,7 @@ table Problem.message(self) -> Str {
   :stray_mark     => "a mark's letter goes right after its segment, as in .A"
   :repeated_mark  => "this mark is already on another segment"
   :missing_row    => "a blank line or a comment can't come between rows"
+  :run_on_comment => "this comment has a line break that isn't LF or CR LF"
 }
 
 pub type ReadError = no_segments | misdrawn(Position, Problem)
@@ -166,6 +177,11 @@ fn Reader.add_row(edit self, line: Int, row: [u8]) {
   }
 }
 
+// Whether a comment seems to end early, so that the rest of it could be a row of the map.
+fn runs_on(comment: [u8]) -> Bool {
+  other_line_breaks.any(line_break => comment.trim_end().contains(line_break))
+}
+
 // Takes bytes, so that a comment may be in any encoding.
 pub fn parse(text: [u8]) -> Drawing {
   // No segment is skipped, misplaced or misread.
@@ -210,7 +226,12 @@ pub fn parse(text: [u8]) -> Drawing {
 
     prove whole_line == lines[line]
     line += 1
-    row = whole_line.cut('#').0.trim_end()
+    (drawn, comment) = whole_line.cut('#')
+    if comment is some(words) and runs_on(words) {
+      fail ReadError.misdrawn(Position { line, column: drawn.size + 1 }, :run_on_comment)
+    }
+
+    row = drawn.trim_end()
     if row.is_empty() { continue }
     if last_row is some(above) and above + 1 != line {
       fail ReadError.misdrawn(Position { line: above + 1, column: 1 }, :missing_row)

@@ -34,6 +34,10 @@ test "a byte-order mark, CR LF and a comment in Latin-1 change nothing" {
   expect parse(text) == parse(".A  *\n  ?")
 }
 
+test "a comment may end with a doubled CR, which hides nothing" {
+  expect parse(".A  * # east\r\r\n  ?\r\r\n") == parse(".A  *\n  ?")
+}
+
 test "a mistake is refused, with its position" {
   expect error_in(".   x") == misdrawn(1, 5, :unknown_symbol)
   expect error_in(".a") == misdrawn(1, 2, :unknown_symbol)
