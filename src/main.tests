@@ -50,6 +50,14 @@ test "a comment that ends with a lone CR doesn't hide the dirty row below it" wi
   })
 }
 
+test "ruled lines don't pull neighboring rows apart" with scenarios {
+  message = "a blank line, a comment or a ruled line can't come between rows"
+  with_tool(() => {
+    write_file("ruled", ".A  *B\n  *C  .\n{"-------\n".repeat(each(2, 1))}*   *\n")
+    expect run_command("ruled") == refusal("ruled: line 3, column 1: {message}")
+  })
+}
+
 test "a front and a rear view are merged, and their dirty segments batched" with scenarios {
   expected = """
     Maps
