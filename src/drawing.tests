@@ -147,3 +147,35 @@ test "a map is read as an editor shows it or refused, however a line ends" (rema
     }
   }
 }
+
+// A ruled line has at least two dashes, closer together than segments are.
+type Dashes = Int where 2 <= it <= 9
+type Spacing = Int where 1 <= it <= 3
+
+// A line that's no part of the honeycomb.
+type Aside = blank(Margin) | comment(Margin) | rule(Margin, Dashes, Spacing)
+
+fn Aside.line(self) -> Text {
+  match self {
+    :blank(margin) => " ".repeat(margin)
+    :comment(margin) => " ".repeat(margin) + "# -   *"
+    :rule(margin, dashes, spacing) => " ".repeat(margin) + "-".pad_end(spacing).repeat(dashes)
+  }
+}
+
+test "lines that aren't rows never move a row" (first: Aside, more: List<Aside>) {
+  rows: List<Text> = ["  *A  *", "*   *   *B", "  *C  *"]
+  asides = [first.line()] + more.map(aside => aside.line())
+  for at in 0..=rows.size {
+    text = (rows[..at] + asides + rows[at..]).join("\n")
+    if 0 < at < rows.size {
+      expect error_in(text) == misdrawn(at + 1, 1, :missing_row)
+    } else {
+      expect parse(text).map == parse(rows.join("\n")).map
+    }
+  }
+}
+
+test "gaps that are spaced as segments are make a row" (margin: Margin, dashes: Dashes) {
+  expect parse(".\n{" ".repeat(margin)}{"-   ".repeat(dashes)}\n*") == parse(".\n-\n*")
+}
