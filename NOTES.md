@@ -20,7 +20,7 @@
 - Maps don't say whether they're front or rear views. "Flipped" in the report means relative to the first map.
 - A later map is refused if it has a segment or a mark that the first one lacks, even a segment that's written as not seen.
 - A segment that no map saw is listed, and isn't due for cleaning.
-- A blank line or a comment line between rows is refused, since it could shift the rows below. A row with no segments is written as `-`.
+- A blank line, a comment line or a ruled line such as `-----` is refused between rows, since it could shift the rows below, and is ignored above or below the map. A row with no segments is written as `-`, or as several that are spaced as segments are.
 - Lines end with LF or CR LF. A comment that holds another kind of line break, such as a lone CR, is refused, since a row could be hidden after it.
 - A letter may mark only one segment in a map.
 - Only one fault is reported. Every file is read before any is lined up, so a misdrawn map is named ahead of an earlier one that doesn't fit.

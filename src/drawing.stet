@@ -35,7 +35,7 @@ table Problem.message(self) -> Str {
   :off_grid       => "out of step: segments are 4 columns apart, and each row is staggered by 2"
   :stray_mark     => "a mark's letter goes right after its segment, as in .A"
   :repeated_mark  => "this mark is already on another segment"
-  :missing_row    => "a blank line or a comment can't come between rows"
+  :missing_row    => "a blank line, a comment or a ruled line can't come between rows"
   :run_on_comment => "this comment has a line break that isn't LF or CR LF"
 }
 
@@ -177,6 +177,17 @@ fn Reader.add_row(edit self, line: Int, row: [u8]) {
   }
 }
 
+// Whether a line only has dashes, and they aren't spaced as a row's gaps would be.
+fn is_ruled(row: [u8]) -> Bool {
+  claim if result {
+    every symbol in row { symbol == gap or symbol == ' ' }
+  }
+
+  first = row.find(gap) else return false
+  row.all(symbol => symbol == gap or symbol == ' ')
+    and any index, symbol in row { symbol == gap and (index - first) % pitch != 0 }
+}
+
 // Whether a comment seems to end early, so that the rest of it could be a row of the map.
 fn runs_on(comment: [u8]) -> Bool {
   other_line_breaks.any(line_break => comment.trim_end().contains(line_break))
@@ -232,7 +243,7 @@ pub fn parse(text: [u8]) -> Drawing {
     }
 
     row = drawn.trim_end()
-    if row.is_empty() { continue }
+    if row.is_empty() or is_ruled(row) { continue }
     if last_row is some(above) and above + 1 != line {
       fail ReadError.misdrawn(Position { line: above + 1, column: 1 }, :missing_row)
     }
