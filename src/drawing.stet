@@ -1,7 +1,7 @@
 // Maps as staggered rows of text.
 
 import ./hex { Hex }
-import ./honeycomb { Condition, Honeycomb, Mark, Segment }
+import ./honeycomb { Condition, Honeycomb, Mark, Segment, uses_each_letter_once }
 
 const pitch = 4            // Columns from one segment to the next in its row.
 const stagger = pitch / 2  // Columns from a segment to its neighbors above and below.
@@ -104,14 +104,20 @@ spec fn is_in_row(segment: Segment, row: [u8], line: Int, start: Position?) -> B
 // Whether a mark's letter is written in this row, right after the segment that it's on.
 spec fn is_mark_in_row(mark: Mark, row: [u8], line: Int, start: Position?) -> Bool {
   start is some(first) and any index, symbol in row {
-    Int(mark.letter) == symbol and is_written_at(mark.at, first, line, index)
+    Int(mark.letter) == symbol
+      and is_written_at(mark.at, first, line, index)
+      and index > 0
+      and row[index - 1] is '.' | '*' | '?'
   }
 }
 
-spec fn are_marks_read(row: [u8], marks: [Mark]) -> Bool {
-  every symbol in row {
+// Whether each capital letter in a row became a mark, on the segment that it follows.
+spec fn are_marks_read(row: [u8], line: Int, marks: [Mark], start: Position?) -> Bool {
+  every index, symbol in row {
     if symbol is 'A'..='Z' {
-      any mark in marks { Int(mark.letter) == symbol }
+      start is some(first) and any mark in marks {
+        Int(mark.letter) == symbol and is_written_at(mark.at, first, line, index)
+      }
     }
   }
 }
@@ -149,7 +155,8 @@ fn Reader.add_row(edit self, line: Int, row: [u8]) {
     (old @map.segments).has(segment) or is_in_row(segment, row, line, @start)
   }
 
-  claim if succeeds { are_marks_read(row, @map.marks) }
+  claim if succeeds { are_marks_read(row, line, @map.marks, @start) }
+  claim if uses_each_letter_once(old @map.marks) { uses_each_letter_once(@map.marks) }
   claim every mark in old @map.marks { @map.marks.has(mark) }
   claim every mark in @map.marks {
     (old @map.marks).has(mark) or is_mark_in_row(mark, row, line, @start)
@@ -209,7 +216,7 @@ pub fn parse(text: [u8]) -> Drawing {
 
   // The same goes for the marks.
   claim if succeeds {
-    every row in rows_of(text) { are_marks_read(row, result.map.marks) }
+    every i, row in rows_of(text) { are_marks_read(row, i + 1, result.map.marks, result.start) }
   }
 
   claim if succeeds {
@@ -217,6 +224,9 @@ pub fn parse(text: [u8]) -> Drawing {
       any i, row in rows_of(text) { is_mark_in_row(mark, row, i + 1, result.start) }
     }
   }
+
+  // So a text that puts one letter on two segments is refused.
+  claim if succeeds { uses_each_letter_once(result.map.marks) }
 
   var reader = Reader {}, line = 0, last_row: Int? = none
   spec lines = (text.strip_prefix(byte_order_mark) else text).parts('\n')
@@ -230,7 +240,10 @@ pub fn parse(text: [u8]) -> Drawing {
       any i in 0..line { is_in_row(segment, rows_of(text)[i], i + 1, reader.start) }
     }
 
-    invariant every i in 0..line { are_marks_read(rows_of(text)[i], reader.map.marks) }
+    invariant every i in 0..line {
+      are_marks_read(rows_of(text)[i], i + 1, reader.map.marks, reader.start)
+    }
+
     invariant every mark in reader.map.marks {
       any i in 0..line { is_mark_in_row(mark, rows_of(text)[i], i + 1, reader.start) }
     }

@@ -14,6 +14,14 @@ pub data Segment { at: Hex, condition: Condition }
 // A reference mark, which lets a crew tell one segment from the rest.
 pub data Mark { letter: Char, at: Hex }
 
+pub spec fn uses_each_letter_once(marks: [Mark]) -> Bool {
+  every a in marks {
+    every b in marks {
+      if a.letter == b.letter { a.at == b.at }
+    }
+  }
+}
+
 pub data Honeycomb { segments: List<Segment> = [], marks: List<Mark> = [] }
 
 pub fn Honeycomb.moved(self, placement: Placement) -> Honeycomb {

@@ -5,7 +5,7 @@ part standpoints, proofs/mirror, proofs/standpoints
 import ./alignment { Landmarks, Misfit, fits, is_only_fit, is_only_way, lands, lines_up }
 import ./batches { has_no_neighbors, is_safe_plan, times_removed }
 import ./hex { Hex, Orientation, Placement, Step, step }
-import ./honeycomb { Condition, Honeycomb, Mark, Segment }
+import ./honeycomb { Condition, Honeycomb, Mark, Segment, uses_each_letter_once }
 
 // The common coordinates run as the first map is drawn, from the mark that's first in the alphabet.
 pub data Mirror {

@@ -17,14 +17,6 @@ pub spec fn has_segments_of(map: Honeycomb, source: Honeycomb, view: Placement) 
   }
 }
 
-pub spec fn uses_each_letter_once(marks: [Mark]) -> Bool {
-  every a in marks {
-    every b in marks {
-      if a.letter == b.letter { a.at == b.at }
-    }
-  }
-}
-
 // No crew is turned away that draws a part of the first map's mirror, from anywhere, with three
 // marks that aren't in a line.
 pub proof fn true_maps_are_accepted(maps: List<Honeycomb>, views: [Placement]) {
