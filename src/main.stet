@@ -43,6 +43,9 @@ fn run(options: Options) {
 
   claim before mirror.reconcile(all) { all.size == options.maps.size }
 
+  // Nothing reaches standard output by another way.
+  claim never uses Stdout except [io.with_stdout]
+
   drawings = options.maps.map(file => read_map(file))
   maps = drawings.map(each => each.map)
   merged = mirror.reconcile(maps) catch refusal {
@@ -59,6 +62,9 @@ fn run(options: Options) {
 }
 
 fn main() -> u8 {
+  // Besides what `run` prints, standard output only gets the help.
+  claim never uses Stdout except [run, cli.read, cli.report]
+
   options = cli.read<Options>("honeycomb") catch e { return cli.report(e) }
   run(options) catch failure {
     return match failure {
