@@ -42,6 +42,20 @@ test "a map that's misdrawn is refused" with scenarios {
   })
 }
 
+test "each slip within a row is explained in its own words" with scenarios {
+  with_tool(() => {
+    for (text, message) in [
+      (".   x", "expected . for clean, * for dirty, ? for not seen or - for a gap"),
+      (".   \t.", "a tab has no fixed width, so use spaces"),
+      ("  . .", "out of step: segments are 4 columns apart, and each row is staggered by 2"),
+      (".   A", "a mark's letter goes right after its segment, as in .A"),
+    ] {
+      write_file("bad", text)
+      expect run_command("bad") == refusal("bad: line 1, column 5: {message}")
+    }
+  })
+}
+
 test "a comment that ends with a lone CR doesn't hide the dirty row below it" with scenarios {
   with_tool(() => {
     write_file("mixed", ".A  .B\n  .C  .  # east\r*   *\n")
