@@ -4,7 +4,10 @@
 - **Which reading wins when two maps disagree?** The spec says only that readings are merged, and maps carry no dates. Dirty wins here, whatever the order of the maps, and the disagreement is printed. So a map from before a cleaning must not be given with those from after it.
 - **What does the crew's text look like?** The spec gives no sample. README.md has the format that was chosen, with three conditions: clean, dirty and not seen. Dirty means due for cleaning.
 - **Where do the marks really lie?** The spec gives no layout, so the first map is taken as the layout, and has to show every segment and every mark.
-- **Are two marks enough?** They are accepted when only one orientation fits them. But a slip of one segment can then look like a flip, which a third mark would expose. The owner may prefer to demand three.
+- **How many marks are enough?** Two are accepted when only one orientation fits them. But a mark that's written one segment off can then look like a flip, and the plan names the wrong segments with no warning. A third mark makes that rarer, but doesn't rule it out, and two swapped letters look like a flip if they're equally far from the third. The owner may prefer to demand three or four marks, or to have each crew write whether it stood above or below.
+- **Should a map say that it's complete?** A file that has lost its last rows is accepted if enough marks are left, and its lost dirty segments aren't in the plan. An end line, or a count of segments in each map, would expose that.
+- **Might a crew write `#` for a segment?** It starts a comment anywhere, so the rest of that row is left out with no warning. Allowing comments only on lines of their own would expose that, except at the start of the first or last row.
+- **Should repeated options add up?** The last one counts, so `--flip --flip` flips once, and `--turn 3 --turn 3` turns by three. The picture's heading says what was drawn. The spec's two flips and six turns are taken to be about maps, and not about the command line.
 
 ## Rules that must always hold
 1. Six turns of sixty degrees, or two identical flips, restore a map exactly.

@@ -43,6 +43,9 @@ That prints:
     Batch 3: 4 segments
       (2,0) (0,1) (-2,2) (0,4)
 
+Each line under "Maps" says what was done to that map to line it up with the first. So a map that's
+drawn 60 degrees clockwise from the first is "turned 300 degrees clockwise".
+
 The pictures are drawn as the first map is. For a crew that stands elsewhere, `--flip` swaps left and
 right, and `--turn N` then turns them clockwise by N times sixty degrees.
 
@@ -75,7 +78,8 @@ command line, a file that can't be read or output that can't be written.
 Proved, for every run that finishes:
 
 - **Reading.** If a text is read as a map, its segments and marks are just those that are written
-  outside its comments, each in its place, and each segment with its condition.
+  outside its comments, each in its place, and each segment with its condition. No letter marks two
+  segments.
 - **Turning.** Six turns of sixty degrees, or two identical flips about any axis, restore a map exactly.
   No turn or flip changes which segments are neighbors.
 - **The layout.** The mirror has the first map's segments and marks and no others, as they're drawn there,
@@ -101,12 +105,14 @@ The proofs stop before the report's text. These are only tested:
   positions in a refusal. Whole runs on random mirrors of up to 91 segments are compared byte for byte
   with a separate model (src/model.tests), in every view, with holes, partial maps and crews' slips. That
   checks the picture's digits against the lists below it.
-- That a well drawn text is read and not refused, that one which is misdrawn or repeats a letter is refused
-  with the right message, and that the command line's files and options reach the proved code as given.
+- That a well drawn text is read and not refused, and that one which is misdrawn is refused with the
+  right message. That includes a comment that would hide a row, and a line between rows that would shift
+  them.
+- That the command line's files and options reach the proved code as given.
 - That the order of the later maps, and the sides they were made from, don't move a segment to another
   batch.
 - That a run finishes and doesn't crash, on mirrors of up to a million segments. Arithmetic is checked as
   the program runs, so an overflow would stop it and not give a wrong plan.
 
 Nothing can check that a map is true to the mirror. One whose marks are on the wrong segments, but still
-fit in one way, is believed.
+fit in one way, is believed. So is one that has lost its last rows.
