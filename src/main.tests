@@ -64,6 +64,14 @@ test "a comment that ends with a lone CR doesn't hide the dirty row below it" wi
   })
 }
 
+test "a # that's written for a segment doesn't hide the dirty one after it" with scenarios {
+  with_tool(() => {
+    write_file("hash", "  .A  .B\n.C  #   *\n  .   .\n")
+    expect run_command("hash")
+      == refusal("hash: line 2, column 5: # starts a comment, which needs a line of its own")
+  })
+}
+
 test "ruled lines don't pull neighboring rows apart" with scenarios {
   message = "a blank line, a comment or a ruled line can't come between rows"
   with_tool(() => {
