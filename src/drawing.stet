@@ -122,9 +122,14 @@ spec fn are_marks_read(row: [u8], line: Int, marks: [Mark], start: Position?) ->
   }
 }
 
-// Returns a text's lines, without their comments.
+spec fn is_comment(line: [u8]) -> Bool {
+  line.find('#') is some(first) and every i in 0..first { line[i].is_space() }
+}
+
+// Returns a text's lines. Those that are comments are left empty, and the others are whole.
 spec fn rows_of(text: [u8]) -> [[u8]] {
-  (text.strip_prefix(byte_order_mark) else text).parts('\n').map(line => line.cut('#').0)
+  lines = (text.strip_prefix(byte_order_mark) else text).parts('\n')
+  lines.map(line => if is_comment(line) { line[..0] } else { line })
 }
 
 // What has been read so far. There's no start until the first segment.
@@ -227,6 +232,11 @@ pub fn parse(text: [u8]) -> Drawing {
 
   // So a text that puts one letter on two segments is refused.
   claim if succeeds { uses_each_letter_once(result.map.marks) }
+
+  // A `#` that's written for a segment isn't passed over, even at the end of its row.
+  claim if succeeds {
+    every row in rows_of(text) { not row.has('#') }
+  }
 
   var reader = Reader {}, line = 0, last_row: Int? = none
   spec lines = (text.strip_prefix(byte_order_mark) else text).parts('\n')
