@@ -6,7 +6,6 @@
 - **Where do the marks really lie?** The spec gives no layout, so the first map is taken as the layout, and has to show every segment and every mark.
 - **How many marks are enough?** Two are accepted when only one orientation fits them. But a mark that's written one segment off can then look like a flip, and the plan names the wrong segments with no warning. A third mark makes that rarer, but doesn't rule it out, and two swapped letters look like a flip if they're equally far from the third. The owner may prefer to demand three or four marks, or to have each crew write whether it stood above or below.
 - **Should a map say that it's complete?** A file that has lost its last rows is accepted if enough marks are left, and its lost dirty segments aren't in the plan. An end line, or a count of segments in each map, would expose that.
-- **Might a crew write `#` for a segment?** It starts a comment anywhere, so the rest of that row is left out with no warning. Allowing comments only on lines of their own would expose that, except at the start of the first or last row.
 - **Should repeated options add up?** The last one counts, so `--flip --flip` flips once, and `--turn 3 --turn 3` turns by three. The picture's heading says what was drawn. The spec's two flips and six turns are taken to be about maps, and not about the command line.
 
 ## Rules that must always hold
@@ -25,5 +24,6 @@
 - A segment that no map saw is listed, and isn't due for cleaning.
 - A blank line, a comment line or a ruled line such as `-----` is refused between rows, since it could shift the rows below, and is ignored above or below the map. A row with no segments is written as `-`, or as several that are spaced as segments are.
 - Lines end with LF or CR LF. A comment that holds another kind of line break, such as a lone CR, is refused, since a row could be hidden after it.
+- A `#` after anything but white space is refused at that `#`, ahead of any other slip on its line.
 - A letter may mark only one segment in a map.
 - Only one fault is reported. Every file is read before any is lined up, so a misdrawn map is named ahead of an earlier one that doesn't fit.

@@ -66,7 +66,8 @@ command line, a file that can't be read or output that can't be written.
         ?   ?   ?   .   .A
 
 - A segment is `.` if it's clean, `*` if it's dirty and so due for cleaning, or `?` if it wasn't seen.
-  Where there's no segment, write `-` or leave a space. `#` starts a comment.
+  Where there's no segment, write `-` or leave a space.
+- `#` starts a comment, which needs a line of its own, above or below the rows.
 - Segments are 4 columns apart, and each row is staggered by 2 from the one above. Use spaces, not tabs.
 - A capital letter right after a segment is a reference mark. The marks alone tell which way round a map
   is, so they have to fit in exactly one way. Three that aren't in a line are always enough.

@@ -28,15 +28,17 @@ pub type Problem =
   | repeated_mark
   | missing_row
   | run_on_comment
+  | trailing_comment
 
 table Problem.message(self) -> Str {
-  :unknown_symbol => "expected . for clean, * for dirty, ? for not seen or - for a gap"
-  :tab            => "a tab has no fixed width, so use spaces"
-  :off_grid       => "out of step: segments are 4 columns apart, and each row is staggered by 2"
-  :stray_mark     => "a mark's letter goes right after its segment, as in .A"
-  :repeated_mark  => "this mark is already on another segment"
-  :missing_row    => "a blank line, a comment or a ruled line can't come between rows"
-  :run_on_comment => "this comment has a line break that isn't LF or CR LF"
+  :unknown_symbol   => "expected . for clean, * for dirty, ? for not seen or - for a gap"
+  :tab              => "a tab has no fixed width, so use spaces"
+  :off_grid         => "out of step: segments are 4 columns apart, and each row is staggered by 2"
+  :stray_mark       => "a mark's letter goes right after its segment, as in .A"
+  :repeated_mark    => "this mark is already on another segment"
+  :missing_row      => "a blank line, a comment or a ruled line can't come between rows"
+  :run_on_comment   => "this comment has a line break that isn't LF or CR LF"
+  :trailing_comment => "# starts a comment, which needs a line of its own"
 }
 
 pub type ReadError = no_segments | misdrawn(Position, Problem)
@@ -261,8 +263,10 @@ pub fn parse(text: [u8]) -> Drawing {
     prove whole_line == lines[line]
     line += 1
     (drawn, comment) = whole_line.cut('#')
-    if comment is some(words) and runs_on(words) {
-      fail ReadError.misdrawn(Position { line, column: drawn.size + 1 }, :run_on_comment)
+    if comment is some(words) {
+      position = Position { line, column: drawn.utf8_lossy().char_count() + 1 }
+      if runs_on(words) { fail ReadError.misdrawn(position, :run_on_comment) }
+      if not drawn.trim_end().is_empty() { fail ReadError.misdrawn(position, :trailing_comment) }
     }
 
     row = drawn.trim_end()

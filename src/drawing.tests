@@ -12,7 +12,7 @@ fn error_in(text: [u8]) -> ReadError? {
 }
 
 test "staggered rows become coordinates" {
-  drawing = parse("# Monday\n\n  .A  *\n?   -   *B  # the hub is open\n  .\n\n")
+  drawing = parse("# Monday\n\n  .A  *\n?   -   *B\n  .\n  # The hub is open.\n\n")
   expect drawing.map.segments == [
     segment(0, 0, :clean),
     segment(1, 0, :dirty),
@@ -30,12 +30,13 @@ test "a row of gaps counts as a row" {
 }
 
 test "a byte-order mark, CR LF and a comment in Latin-1 change nothing" {
-  text = concat([byte_order_mark, ".A  * # ma", [0xF1], "ana\r\n  ?\r\n"])
-  expect parse(text) == parse(".A  *\n  ?")
+  text = concat([byte_order_mark, "# ma", [0xF1], "ana\r\n.A  * \r\n  ?\r\n"])
+  expect parse(text) == parse("\n.A  *\n  ?")
+  expect parse(concat([byte_order_mark, ".A  *\n  ?"])) == parse(".A  *\n  ?")
 }
 
 test "a comment may end with a doubled CR, which hides nothing" {
-  expect parse(".A  * # east\r\r\n  ?\r\r\n") == parse(".A  *\n  ?")
+  expect parse("# east\r\r\n.A  * \r\r\n  ?\r\r\n") == parse("\n.A  *\n  ?")
 }
 
 test "a mistake is refused, with its position" {
@@ -56,12 +57,23 @@ test "a mistake is refused, with its position" {
   expect error_in(each("", " \n", "# nothing", "-   -")) == :no_segments
 }
 
-test "any bytes are read or refused, and each segment is where it was written" (text: List<u8>) {
-  drawing = parse(text) catch _ { return }
-  lines = (text.strip_prefix(byte_order_mark) else text).split('\n').list()
-  for found in drawing.map.segments {
-    position = drawing.position_of(found.at)
-    expect lines[position.line - 1][position.column - 1] == found.condition.symbol
+test "a # after anything but white space is refused, at the line's first #" {
+  expect error_in(".   #") == misdrawn(1, 5, :trailing_comment)
+  expect error_in(".\n  .A# a note #2") == misdrawn(2, 5, :trailing_comment)
+  expect error_in("{each("-   ", "----", "x   ", "·   ")}# a note\n.")
+    == misdrawn(1, 5, :trailing_comment)
+}
+
+test "any bytes are read or refused, and each segment is where it was written" (noise: List<u8>) {
+  // Noise is seldom a map, so it's also tried in a map's own symbols.
+  symbols = "*.?A#-\n     ".bytes
+  for text in [noise, noise.map(byte => symbols[Int(byte) % symbols.size])] {
+    drawing = parse(text) catch _ { continue }
+    lines = (text.strip_prefix(byte_order_mark) else text).split('\n').list()
+    for found in drawing.map.segments {
+      position = drawing.position_of(found.at)
+      expect lines[position.line - 1][position.column - 1] == found.condition.symbol
+    }
   }
 }
 
@@ -99,15 +111,15 @@ test "margins, comments, line endings and written gaps change nothing but positi
   has_gaps: Bool,
 ) {
   plain = "  .A  *\n?       *B\n-\n.Z      ?"
-  ending = (if has_comments { " # not *C\t." } else { "" })
-    + if has_returns { "\r\n" } else { "\n" }
-  var text = ending.repeat(top)
+  ending = if has_returns { "\r\n" } else { "\n" }
+  aside = (if has_comments { " \t# not *C\t. #2" } else { "" }) + ending
+  var text = aside.repeat(top)
   for row in plain.lines() {
     text.add(" ".repeat(left) + row.replace("      ", if has_gaps { "  -   " } else { "      " }))
     text.add(ending)
   }
 
-  expect parse(text + ending)
+  expect parse(text + aside)
     == Drawing { map: parse(plain).map, start: Position { line: top + 1, column: left + 3 } }
 }
 
@@ -135,6 +147,11 @@ test "a map is read as an editor shows it or refused, however a line ends" (rema
         var text = ""
         for i, line in lines {
           text.add(if i == odd_line { "{line}{comment}{ending.text}" } else { "{line}\n" })
+        }
+
+        if not comment.is_empty() and not lines[odd_line].is_empty() {
+          expect error_in(text) is some(:misdrawn(position, _)) and position.line == odd_line + 1
+          continue
         }
 
         found = parse(text) catch _ {
