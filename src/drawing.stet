@@ -1,7 +1,7 @@
-// Maps as staggered rows of text.
+// Maps as staggered rows of text. Headers, such as "face: front", may come above the rows.
 
 import ./hex { Hex }
-import ./honeycomb { Condition, Honeycomb, Mark, Segment, uses_each_letter_once }
+import ./honeycomb { Condition, Face, Honeycomb, Mark, Segment, uses_each_letter_once }
 
 const pitch = 4            // Columns from one segment to the next in its row.
 const stagger = pitch / 2  // Columns from a segment to its neighbors above and below.
@@ -29,6 +29,9 @@ pub type Problem =
   | missing_row
   | run_on_comment
   | trailing_comment
+  | late_header
+  | repeated_header
+  | unknown_face
 
 table Problem.message(self) -> Str {
   :unknown_symbol   => "expected . for clean, * for dirty, ? for not seen or - for a gap"
@@ -39,6 +42,9 @@ table Problem.message(self) -> Str {
   :missing_row      => "a blank line, a comment or a ruled line can't come between rows"
   :run_on_comment   => "this comment has a line break that isn't LF or CR LF"
   :trailing_comment => "# starts a comment, which needs a line of its own"
+  :late_header      => "this line has to come above the first row"
+  :repeated_header  => "a map may have only one line of this kind"
+  :unknown_face     => "expected face: front or face: rear"
 }
 
 pub type ReadError = no_segments | misdrawn(Position, Problem)
@@ -134,6 +140,13 @@ spec fn rows_of(text: [u8]) -> [[u8]] {
   lines.map(line => if is_comment(line) { line[..0] } else { line })
 }
 
+spec fn states_face(row: [u8], face: Face) -> Bool {
+  value_after("face:", row.trim_end()) is some(word) and match face {
+    :front => word == "front"
+    :rear => word == "rear"
+  }
+}
+
 // What has been read so far. There's no start until the first segment.
 type Reader { map: Honeycomb = Honeycomb {}, start: Position? = none }
 
@@ -191,6 +204,31 @@ fn Reader.add_row(edit self, line: Int, row: [u8]) {
   }
 }
 
+// Returns what follows a header's key, or none if the line doesn't start with that key.
+fn value_after(key: [u8], row: [u8]) -> [u8]? {
+  rest = try row.trim_start_chars(" ").strip_prefix(key)
+  rest.trim_start_chars(" ")
+}
+
+type Header = face(Face)
+
+// Returns none if the line isn't a header, and fails if it's one with a wrong value.
+fn header_in(row: [u8], position: Position) -> Header? {
+  word = try value_after("face:", row)
+  if word == "front" { return :face(:front) }
+  if word == "rear" { return :face(:rear) }
+  fail ReadError.misdrawn(position, :unknown_face)
+}
+
+fn Reader.add_header(edit self, position: Position, header: Header) {
+  match header {
+    :face(face) => {
+      if @map.face is not none { fail ReadError.misdrawn(position, :repeated_header) }
+      @map.face = face
+    }
+  }
+}
+
 // Whether a line only has dashes, and they aren't spaced as a row's gaps would be.
 fn is_ruled(row: [u8]) -> Bool {
   claim if result {
@@ -240,6 +278,13 @@ pub fn parse(text: [u8]) -> Drawing {
     every row in rows_of(text) { not row.has('#') }
   }
 
+  // The map has a face exactly if a line states it.
+  claim if succeeds {
+    every face: Face {
+      (result.map.face == face) == any row in rows_of(text) { states_face(row, face) }
+    }
+  }
+
   var reader = Reader {}, line = 0, last_row: Int? = none
   spec lines = (text.strip_prefix(byte_order_mark) else text).parts('\n')
   for whole_line in (text.strip_prefix(byte_order_mark) else text).split('\n') {
@@ -260,6 +305,10 @@ pub fn parse(text: [u8]) -> Drawing {
       any i in 0..line { is_mark_in_row(mark, rows_of(text)[i], i + 1, reader.start) }
     }
 
+    invariant every face: Face {
+      (reader.map.face == face) == any i in 0..line { states_face(rows_of(text)[i], face) }
+    }
+
     prove whole_line == lines[line]
     line += 1
     (drawn, comment) = whole_line.cut('#')
@@ -271,6 +320,14 @@ pub fn parse(text: [u8]) -> Drawing {
 
     row = drawn.trim_end()
     if row.is_empty() or is_ruled(row) { continue }
+
+    line_start = Position { line, column: 1 }
+    if header_in(row, line_start) is some(header) {
+      if last_row is not none { fail ReadError.misdrawn(line_start, :late_header) }
+      reader.add_header(line_start, header)
+      continue
+    }
+
     if last_row is some(above) and above + 1 != line {
       fail ReadError.misdrawn(Position { line: above + 1, column: 1 }, :missing_row)
     }

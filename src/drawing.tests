@@ -1,3 +1,5 @@
+import arrays
+
 fn segment(q: Int, r: Int, condition: Condition) -> Segment {
   Segment { at: Hex { q, r }, condition }
 }
@@ -195,4 +197,40 @@ test "lines that aren't rows never move a row" (first: Aside, more: List<Aside>)
 
 test "gaps that are spaced as segments are make a row" (margin: Margin, dashes: Dashes) {
   expect parse(".\n{" ".repeat(margin)}{"-   ".repeat(dashes)}\n*") == parse(".\n-\n*")
+}
+
+test "a face is read among any lines that aren't rows, however it's spaced" (
+  face: Face,
+  above: List<Aside>,
+  below: List<Aside>,
+  margins: [Margin; 3],
+) {
+  [left, middle, right] = arrays.map(margins, margin => " ".repeat(margin))
+  rows: List<Text> = ["  *A  *", "?   .   *B"]
+  lines = above.map(aside => aside.line())
+    + ["{left}face:{middle}{face.name}{right}"]
+    + below.map(aside => aside.line())
+  for ending in ["\n", "\r\n"] {
+    expect parse((lines + rows).join(ending)) == Drawing {
+      map: Honeycomb { ..parse(rows.join("\n")).map, face },
+      start: Position { line: lines.size + 1, column: 3 },
+    }
+  }
+}
+
+test "a face that's misspelled, repeated or below a row is refused, with its line" {
+  for word in ["", "back", "Front", "front rear", "front.", "\tfront", "front\r*   *"] {
+    expect error_in("\nface: {word}\n.") == misdrawn(2, 1, :unknown_face)
+  }
+
+  expect error_in("\nFace: front\n.") == misdrawn(2, 1, :stray_mark)
+  expect error_in("\nface : front\n.") == misdrawn(2, 1, :unknown_symbol)
+  expect error_in("\tface: front\n.") == misdrawn(1, 1, :tab)
+  expect error_in("face: rear # east\n.") == misdrawn(1, 12, :trailing_comment)
+  expect error_in("face: rear\n\nface: rear\n.") == misdrawn(3, 1, :repeated_header)
+  expect error_in("face: rear\nface: front\n.") == misdrawn(2, 1, :repeated_header)
+  expect error_in(".\nface: rear\n.") == misdrawn(2, 1, :late_header)
+  expect error_in(".\n\nface: rear") == misdrawn(3, 1, :late_header)
+  expect error_in("-\nface: rear\n.") == misdrawn(2, 1, :late_header)
+  expect error_in("face: rear\n") == :no_segments
 }

@@ -22,12 +22,23 @@ pub spec fn uses_each_letter_once(marks: [Mark]) -> Bool {
   }
 }
 
-pub data Honeycomb { segments: List<Segment> = [], marks: List<Mark> = [] }
+// The face of the mirror that a crew was looking at.
+pub type Face = front | rear
+
+// A map that's flipped shows the mirror as from the other face.
+pub fn Face.oriented(self, orientation: Orientation) -> Face {
+  if not orientation.is_flipped { return self }
+  if self == :front { :rear } else { :front }
+}
+
+// A map needn't state its face.
+pub data Honeycomb { segments: List<Segment> = [], marks: List<Mark> = [], face: Face? = none }
 
 pub fn Honeycomb.moved(self, placement: Placement) -> Honeycomb {
   Honeycomb {
     segments: @segments.map(segment => Segment { ..segment, at: placement.apply(segment.at) }),
     marks: @marks.map(mark => Mark { ..mark, at: placement.apply(mark.at) }),
+    face: @face.map(face => face.oriented(placement.orientation)),
   }
 }
 

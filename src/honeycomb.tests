@@ -4,6 +4,7 @@ const sample = Honeycomb {
     Segment { at: Hex { q: 2, r: 1 }, condition: :clean },
   ],
   marks: [Mark { letter: 'A', at: Hex { q: 2, r: 1 } }],
+  face: :front,
 }
 
 test "a move flips, then turns, then slides, and takes the marks along" {
@@ -14,6 +15,7 @@ test "a move flips, then turns, then slides, and takes the marks along" {
       Segment { at: Hex { q: 9, r: -2 }, condition: :clean },
     ],
     marks: [Mark { letter: 'A', at: Hex { q: 9, r: -2 } }],
+    face: :rear,
   }
 }
 
