@@ -143,6 +143,16 @@ test "one map that doesn't fit stops the whole run" with scenarios {
   })
 }
 
+test "two swapped marks don't pass as a flip" with scenarios {
+  with_tool(() => {
+    write_file("front.txt", "face: front\n  .A  .B\n.   .C  .\n  .   .\n")
+    write_file("rear.txt", "face: rear\n  .A  .B\n*   .C  .\n  .   .\n")
+    expect run_command("front.txt rear.txt") == refusal(
+      "rear.txt: it and front.txt state different faces, but their marks aren't mirror images"
+    )
+  })
+}
+
 test "a missing file or a wrong command line exits with 2" with scenarios {
   with_tool(() => {
     expect run_command("none")
