@@ -1,6 +1,6 @@
 // Merges maps into one account of the mirror.
 
-part standpoints, proofs/mirror, proofs/standpoints
+part faces, standpoints, proofs/faces, proofs/mirror, proofs/standpoints
 
 import ./alignment { Landmarks, Misfit, fits, is_only_fit, is_only_way, lands, lines_up }
 import ./batches { has_no_neighbors, is_safe_plan, times_removed }
@@ -180,6 +180,9 @@ pub fn reconcile(maps: [Honeycomb]) -> Mirror {
       is_only_way(result.placements[i].orientation, map.marks, result.landmarks)
     }
   }
+
+  // No two maps contradict the faces that they state.
+  claim if succeeds { faces_agree(maps, result.placements) }
 
   // Maps that belong on the first one's mirror are never refused.
   claim succeeds == every map in maps {
