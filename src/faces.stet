@@ -18,6 +18,39 @@ pub spec fn faces_agree(maps: [Honeycomb], placements: [Placement]) -> Bool {
   }
 }
 
+// Whether two maps both have their places on the mirror, and contradict their faces there.
+pub spec fn Mirror.finds_faces_at_odds(self, a: Honeycomb, b: Honeycomb) -> Bool {
+  any a_fit: Placement {
+    any b_fit: Placement {
+      @takes(a, a_fit) and @takes(b, b_fit) and not bear_out_faces(a, a_fit, b, b_fit)
+    }
+  }
+}
+
+// Let crews add faces to maps that had none. That lets in no maps that were refused, keeps out none
+// that bear the faces out, and changes nothing that's merged.
+pub proof fn true_faces_change_nothing(maps: List<Honeycomb>, stated: List<Honeycomb>) {
+  require maps.size > 0, stated.size == maps.size
+  require every i, map in maps {
+    map == stated[i] or map == Honeycomb { ..stated[i], face: none }
+  }
+
+  claim if reconcile(stated) succeeds { not (reconcile(maps) fails _) }
+  claim if reconcile(maps) returns mirror and faces_agree(stated, mirror.placements) {
+    not (reconcile(stated) fails _)
+  }
+
+  claim if reconcile(maps) returns mirror and reconcile(stated) returns other { other == mirror }
+
+  only_faces_can_refuse(maps, stated)
+  only_faces_can_refuse(stated, maps)
+  if reconcile(maps) returns mirror and reconcile(stated) returns other {
+    map_has_one_layout(maps[0], mirror, mirror.placements[0], other, other.placements[0])
+    prove every i in 0..maps.size { other.placements[i] == mirror.placements[i] }
+    prove every at: Hex { other.conditions.get(at) == mirror.conditions.get(at) }
+  }
+}
+
 // Whether `written` has the right marks, but for one that's on another segment.
 pub spec fn misplaces_one(written: [Mark], right: [Mark]) -> Bool {
   any a in right {

@@ -28,10 +28,17 @@ fn read_map(file: cli.File) -> Drawing {
   }
 }
 
-fn explain(refusal: Refusal, refused: Drawing) -> Text {
+fn explain(refusal: Refusal, drawings: [Drawing], names: [Text]) -> Text {
+  refused = drawings[refusal.map_index]
   match refusal.reason {
     :misfit(misfit) => "{misfit}"
     :off_mirror(at) => "{refused.position_of(at)}: the first map has no segment there"
+    :wrong_face(other) if drawings[other].map.face == refused.map.face => {
+      "it and {names[other]} state the same face, but their marks are mirror images"
+    }
+    :wrong_face(other) => {
+      "it and {names[other]} state different faces, but their marks aren't mirror images"
+    }
   }
 }
 
@@ -48,13 +55,13 @@ fn run(options: Options) {
 
   drawings = options.maps.map(file => read_map(file))
   maps = drawings.map(each => each.map)
+  names = options.maps.map(file => printf.replace_control_chars(file.text()))
   merged = mirror.reconcile(maps) catch refusal {
-    reason = explain(refusal, drawings[refusal.map_index])
+    reason = explain(refusal, drawings, names)
     fail Failure.refused("{options.maps[refusal.map_index]}: {system.unquoted_line(reason)}")
   }
 
   view = Orientation { is_flipped: options.flip, turns: options.turn }
-  names = options.maps.map(file => printf.replace_control_chars(file.text()))
   text = report.write(merged, maps, names, view)
   io.with_stdout(add => add(text)) catch e {
     fail Failure.io_failed("the output is incomplete: {e}")

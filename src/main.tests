@@ -153,6 +153,26 @@ test "two swapped marks don't pass as a flip" with scenarios {
   })
 }
 
+test "a face is held against the earliest map that states one" with scenarios {
+  with_tool(() => {
+    write_file("layout.txt", "  .A  .B\n.   .C  .\n  .   .\n")
+    write_file("east.txt", "face: rear\n  .B  .A\n*   .C  .\n  .   .\n")
+    write_file("west.txt", "face: rear\n  .A  .B\n*   .C  .\n  .   .\n")
+    expect run_command("layout.txt east.txt west.txt")
+      == refusal("west.txt: it and east.txt state the same face, but their marks are mirror images")
+  })
+}
+
+test "a face doesn't settle ambiguous marks" with scenarios {
+  with_tool(() => {
+    write_file("front.txt", "face: front\n  .A  .B\n.   .C  .\n  .   .\n")
+    write_file("rear.txt", "face: rear\n  .B  .A\n*   .   .\n  .   .\n")
+    expect run_command("front.txt rear.txt") == refusal(
+      "rear.txt: its marks leave the orientation ambiguous; show three that aren't in a line"
+    )
+  })
+}
+
 test "a missing file or a wrong command line exits with 2" with scenarios {
   with_tool(() => {
     expect run_command("none")

@@ -5,7 +5,7 @@ part faces, standpoints, proofs/faces, proofs/mirror, proofs/standpoints
 import ./alignment { Landmarks, Misfit, fits, is_only_fit, is_only_way, lands, lines_up }
 import ./batches { has_no_neighbors, is_safe_plan, times_removed }
 import ./hex { Hex, Orientation, Placement, Step, step }
-import ./honeycomb { Condition, Honeycomb, Mark, Segment, uses_each_letter_once }
+import ./honeycomb { Condition, Face, Honeycomb, Mark, Segment, uses_each_letter_once }
 
 // The common coordinates run as the first map is drawn, from the mark that's first in the alphabet.
 pub data Mirror {
@@ -14,8 +14,10 @@ pub data Mirror {
   placements: List<Placement>,  // How each map lies on the mirror.
 }
 
-// The Hex is in the coordinates of the map that was refused.
-pub type Reason = misfit(Misfit) | off_mirror(Hex)
+pub type Reason =
+  | misfit(Misfit)
+  | off_mirror(Hex)  // In the coordinates of the map that was refused.
+  | wrong_face(Int)  // The index of the map that it was held against.
 
 pub data Refusal { map_index: Int, reason: Reason }
 
@@ -77,7 +79,17 @@ pub spec fn Mirror.takes(self, map: Honeycomb, placement: Placement) -> Bool {
     and every segment in map.segments { has_place_for(@conditions, segment.at, placement) }
 }
 
-pub spec fn Reason.is_true_of(self, map: Honeycomb, mirror: Mirror) -> Bool {
+// Whether each map has its place on the mirror, and no two contradict their faces there.
+pub spec fn Mirror.takes_all(self, maps: [Honeycomb]) -> Bool {
+  (every map in maps {
+    any placement: Placement { @takes(map, placement) }
+  })
+    and every a in maps {
+      every b in maps { not @finds_faces_at_odds(a, b) }
+    }
+}
+
+pub spec fn Reason.is_true_of(self, map: Honeycomb, earlier: [Honeycomb], mirror: Mirror) -> Bool {
   match self {
     :misfit(misfit) => misfit.is_true_of(map.marks, mirror.landmarks)
     :off_mirror(at) => {
@@ -85,6 +97,11 @@ pub spec fn Reason.is_true_of(self, map: Honeycomb, mirror: Mirror) -> Bool {
         is_only_fit(placement, map.marks, mirror.landmarks)
           and not has_place_for(mirror.conditions, at, placement)
       }
+    }
+    :wrong_face(other) => {
+      0 <= other < earlier.size
+        and (every i in 0..other { earlier[i].face is none })
+        and mirror.finds_faces_at_odds(earlier[other], map)
     }
   }
 }
@@ -185,46 +202,62 @@ pub fn reconcile(maps: [Honeycomb]) -> Mirror {
   claim if succeeds { faces_agree(maps, result.placements) }
 
   // Maps that belong on the first one's mirror are never refused.
-  claim succeeds == every map in maps {
-    any placement: Placement { layout(maps[0]).takes(map, placement) }
-  }
+  claim succeeds == layout(maps[0]).takes_all(maps)
 
   // A refusal names a fault that the map really has.
   claim if fails refusal {
     0 <= refusal.map_index < maps.size and any mirror: Mirror {
       any slide: Placement {
         mirror.is_laid_out_by(maps[0], slide)
-          and refusal.reason.is_true_of(maps[refusal.map_index], mirror)
+          and refusal.reason.is_true_of(maps[refusal.map_index], maps[..refusal.map_index], mirror)
       }
     }
   }
 
   // The maps before it have none.
   claim if fails refusal {
-    0 <= refusal.map_index < maps.size and every map in maps[..refusal.map_index] {
-      any placement: Placement { layout(maps[0]).takes(map, placement) }
-    }
+    0 <= refusal.map_index < maps.size and layout(maps[0]).takes_all(maps[..refusal.map_index])
   }
 
+  first_with_face = maps.find_where(map => map.face is not none)
   var mirror = layout(maps[0])
   spec empty = mirror
-  prove empty.is_laid_out_by(maps[0], centering(maps[0].marks))
+  spec slide = centering(maps[0].marks)
+  prove empty.is_laid_out_by(maps[0], slide)
   for map_index, map in maps {
     invariant mirror.placements.size == map_index
     invariant every at: Hex { mirror.conditions.has(at) == empty.conditions.has(at) }
+    invariant every i in 0..map_index { empty.takes(maps[i], mirror.placements[i]) }
+    invariant faces_agree(maps, mirror.placements)
+
+    proof merged_maps_are_taken(empty, maps, mirror.placements)
 
     placement = alignment.align(map.marks, mirror.landmarks) catch misfit {
+      proof fault_is_real(maps, map_index, :misfit(misfit), empty, slide)
       fail Refusal { map_index, reason: :misfit(misfit) }
     }
 
     if record(edit mirror.conditions, map.segments, placement) is some(at) {
+      proof fault_is_real(maps, map_index, :off_mirror(at), empty, slide)
       fail Refusal { map_index, reason: :off_mirror(at) }
     }
 
     mirror.placements.push(placement)
+    if map.face is not none and first_with_face is some(other) {
+      is_mirror_image =
+        placement.orientation.is_flipped != mirror.placements[other].orientation.is_flipped
+      if is_mirror_image != (map.face != maps[other].face) {
+        prove empty.takes(map, placement)
+        prove empty.takes(maps[other], mirror.placements[other])
+        prove empty.finds_faces_at_odds(maps[other], map)
+        proof fault_is_real(maps, map_index, :wrong_face(other), empty, slide)
+        fail Refusal { map_index, reason: :wrong_face(other) }
+      }
+    }
   }
 
-  proof first_map_only_slides(maps[0], empty, centering(maps[0].marks), mirror.placements[0])
+  proof first_map_only_slides(maps[0], empty, slide, mirror.placements[0])
+  proof merged_maps_are_taken(empty, maps, mirror.placements)
   mirror
 }
 

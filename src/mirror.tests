@@ -45,3 +45,17 @@ test "a segment that the mirror doesn't have is refused, even if it wasn't seen"
     reason: :off_mirror(Hex { q: 2, r: 0 }),
   }
 }
+
+test "a wrong face comes after its map's other misfits, and before a later map's" {
+  (right, wrong) = ("face: front\n{front}", "face: rear\n{front}")
+  expect merged([front, right, right, wrong, wrong, "*A"]) fails Refusal {
+    map_index: 3,
+    reason: :wrong_face(1),
+  }
+
+  expect merged([right, "*A", wrong]) fails Refusal { map_index: 1, reason: :misfit(:ambiguous) }
+  expect merged([right, "{wrong}*"]) fails Refusal {
+    map_index: 1,
+    reason: :off_mirror(Hex { q: -2, r: 3 }),
+  }
+}

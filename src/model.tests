@@ -9,7 +9,13 @@ pub data Cell { at: Spot, symbol: Char, mark: Char? = none }
 pub data Side { is_flipped: Bool, turns: Int }
 
 // A crew's map, and the file that it's in.
-pub data Sheet { name: Text, cells: List<Cell> }
+pub data Sheet { name: Text, cells: List<Cell>, says_rear: Bool? }
+
+// Returns the lines above the picture.
+pub fn Sheet.headers(self) -> Text {
+  is_rear = @says_rear else return ""
+  if is_rear { "face: rear\n" } else { "face: front\n" }
+}
 
 // Turns about a segment at (0, 0), so x + y is even.
 fn Spot.seen_from(self, side: Side) -> Spot {
@@ -109,12 +115,34 @@ fn only_fit(sheet: Sheet, mirror: [Cell]) -> Fit {
   outline = Set.of(mirror.map(cell => cell.at))
   if found[0].cells.find_where(cell => not outline.has(cell.at)) is some(i) {
     at = sheet.cells[i].at
+    line = sheet.headers().count("\n") + at.y + 1
     fail Refused {
-      message: "line {at.y + 1}, column {at.x * 2 + 1}: the first map has no segment there",
+      message: "line {line}, column {at.x * 2 + 1}: the first map has no segment there",
     }
   }
 
   found[0]
+}
+
+fn check_face(sheet: Sheet, earliest: Sheet, mirror: [Cell]) {
+  are_mirrored =
+    only_fit(sheet, mirror).side.is_flipped != only_fit(earliest, mirror).side.is_flipped
+  complaint = match (sheet.says_rear == earliest.says_rear, are_mirrored) {
+    (true, true) => "the same face, but their marks are"
+    (false, false) => "different faces, but their marks aren't"
+    else => return
+  }
+
+  fail Refused { message: "it and {earliest.name} state {complaint} mirror images" }
+}
+
+fn checked_fit(sheet: Sheet, sheets: [Sheet], mirror: [Cell]) -> Fit {
+  fit = only_fit(sheet, mirror)
+  if sheet.says_rear is not none {
+    check_face(sheet, sheets.filter(other => other.says_rear is not none)[0], mirror)
+  }
+
+  fit
 }
 
 // The merged cells, from the mark that's first in the alphabet, and what each sheet gave.
@@ -124,7 +152,7 @@ pub fn survey(sheets: [Sheet]) -> Survey {
   marks = sheets[0].cells.filter(cell => cell.mark is not none)
   origin = marks.min_by(cell => cell.mark else 'Z')?.at else Spot { x: 0, y: 0 }
   mirror = sheets[0].cells.map(cell => Cell { ..cell, at: cell.at.minus(origin) })
-  found = sheets.map(sheet => only_fit(sheet, mirror) catch e {
+  found = sheets.map(sheet => checked_fit(sheet, sheets, mirror) catch e {
     fail Refused { message: "{sheet.name}: {e.message}" }
   })
 

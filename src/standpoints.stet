@@ -18,13 +18,14 @@ pub spec fn has_segments_of(map: Honeycomb, source: Honeycomb, view: Placement) 
 }
 
 // No crew is turned away that draws a part of the first map's mirror, from anywhere, with three
-// marks that aren't in a line.
-pub proof fn true_maps_are_accepted(maps: List<Honeycomb>, views: [Placement]) {
+// marks that aren't in a line, and states its true face or none. The first map is of `first_face`.
+pub proof fn true_maps_are_accepted(maps: List<Honeycomb>, views: [Placement], first_face: Face) {
   require maps.size > 0, views.size == maps.size, uses_each_letter_once(maps[0].marks)
   require every i, map in maps {
     has_segments_of(map, maps[0], views[i])
       and has_marks_of(map, maps[0], views[i])
       and alignment.has_triangle(map.marks)
+      and (map.face is none or map.face == first_face.oriented(views[i].orientation))
   }
 
   claim not (reconcile(maps) fails _)
@@ -33,10 +34,17 @@ pub proof fn true_maps_are_accepted(maps: List<Honeycomb>, views: [Placement]) {
     i = refusal.map_index
     prove every mirror: Mirror {
       every slide: Placement {
-        if mirror.is_laid_out_by(maps[0], slide) { not refusal.reason.is_true_of(maps[i], mirror) }
+        if mirror.is_laid_out_by(maps[0], slide) {
+          not refusal.reason.is_true_of(maps[i], maps[..i], mirror)
+        }
       }
     } by {
-      true_map_has_no_fault(maps[i], maps[0], views[i], mirror, slide, refusal.reason)
+      if refusal.reason is :wrong_face(j) and 0 <= j < i {
+        true_map_flips_back(maps[i], maps[0], views[i], mirror, slide)
+        true_map_flips_back(maps[j], maps[0], views[j], mirror, slide)
+      } else {
+        true_map_has_no_fault(maps[i], maps[..i], maps[0], views[i], mirror, slide, refusal.reason)
+      }
     }
   }
 }
@@ -53,6 +61,7 @@ pub spec fn is_view_of(moved: Honeycomb, map: Honeycomb, view: Placement) -> Boo
       any to in moved.marks { to.letter == from.letter and lands(view, from.at, to.at) }
     })
     and has_marks_of(moved, map, view)
+    and moved.face == map.face.map(face => face.oriented(view.orientation))
 }
 
 // Whether `turned` has the same outline and marks as `mirror`, turned about the origin.
@@ -94,7 +103,7 @@ pub proof fn standpoint_makes_no_difference(
       prove every other: Mirror {
         every slide: Placement {
           if other.is_laid_out_by(moved[0], slide) {
-            not refusal.reason.is_true_of(moved[i], other)
+            not refusal.reason.is_true_of(moved[i], moved[..i], other)
           }
         }
       } by {
@@ -108,7 +117,15 @@ pub proof fn standpoint_makes_no_difference(
           way: turn.orientation,
         }
 
-        view_has_no_fault(pair, mirror.placements[i], refusal.reason)
+        if refusal.reason is :wrong_face(j) and 0 <= j < i {
+          view_flips_along(pair, mirror.placements[i])
+          view_flips_along(
+            Pair { ..pair, map: maps[j], moved: moved[j], view: views[j] },
+            mirror.placements[j],
+          )
+        } else {
+          view_has_no_fault(pair, moved[..i], mirror.placements[i], refusal.reason)
+        }
       }
     }
 

@@ -73,14 +73,20 @@ fn any_sheets(edit rng: Rng) -> List<Sheet> {
       cell.symbol = if rng.chance(hidden) { '?' } else if rng.chance(dirt) { '*' } else { '.' }
     }
 
-    sheets.push(Sheet { name: "map{i}", cells: model.seen_from(cells, any_side(edit rng)) })
+    // Most crews state their face, and a few get it wrong.
+    side = any_side(edit rng)
+    says_rear = if rng.chance(0.7) { side.is_flipped != rng.chance(0.1) } else { none }
+    sheets.push(Sheet { name: "map{i}", cells: model.seen_from(cells, side), says_rear })
   }
 
   sheets
 }
 
 fn run_on(sheets: [Sheet], view: Side) -> CommandResult {
-  for sheet in sheets { write_file(sheet.name, model.picture(sheet.cells)) }
+  for sheet in sheets {
+    write_file(sheet.name, sheet.headers() + model.picture(sheet.cells))
+  }
+
   flip = if view.is_flipped { "--flip" } else { "" }
   run_command("{sheets.map(sheet => sheet.name).join(" ")} {flip} --turn {view.turns}")
 }
@@ -103,7 +109,9 @@ fn expect_as_modeled(seed: u64) -> Text {
   var others = copy sheets
   rng.shuffle(edit others[1..])
   for edit sheet in others[1..] {
-    sheet.cells = model.seen_from(sheet.cells, any_side(edit rng))
+    side = any_side(edit rng)
+    sheet.cells = model.seen_from(sheet.cells, side)
+    sheet.says_rear = sheet.says_rear.map(is_rear => is_rear != side.is_flipped)
   }
 
   other_view = any_side(edit rng)
@@ -138,6 +146,7 @@ test "the drawn surveys reach each kind of report and refusal" with scenarios {
     expect printed.any(text => text.count("Clean in") > 1)
     for words in [
       "No segment is due", "\n-\n", "ambiguous", "no turn", "mark Z", "no segment there",
+      "the same face", "different faces",
     ] {
       expect printed.any(text => text.contains(words))
     }

@@ -60,3 +60,87 @@ proof fn slip_reverses_flip(
     prove not swaps_two(written, right)
   }
 }
+
+// Whether two mirrors have the same outline and marks, whatever was seen of them.
+spec fn Mirror.is_laid_out_like(self, other: Mirror) -> Bool {
+  @landmarks == other.landmarks
+    and every at: Hex { @conditions.has(at) == other.conditions.has(at) }
+}
+
+proof fn map_has_one_layout(
+  first: Honeycomb,
+  mirror: Mirror,
+  slide: Placement,
+  other: Mirror,
+  other_slide: Placement,
+) {
+  require mirror.is_laid_out_by(first, slide), other.is_laid_out_by(first, other_slide)
+  require is_only_fit(slide, first.marks, mirror.landmarks)
+  require is_only_way(slide.orientation, first.marks, mirror.landmarks)
+  claim mirror.is_laid_out_like(other)
+
+  only_way_needs_a_mark(slide.orientation, first.marks, mirror.landmarks)
+  prove uses_each_letter_once(first.marks)
+  prove slide == other_slide
+}
+
+proof fn same_fit(map: Honeycomb, mirror: Mirror, fit: Placement, twin: Honeycomb, other: Mirror) {
+  require mirror.is_laid_out_like(other), twin.segments == map.segments, twin.marks == map.marks
+  require mirror.takes(map, fit), is_only_way(fit.orientation, map.marks, mirror.landmarks)
+  claim other.takes(twin, fit) and is_only_way(fit.orientation, twin.marks, other.landmarks)
+
+  prove every placement: Placement {
+    fits(placement, twin.marks, other.landmarks) == fits(placement, map.marks, mirror.landmarks)
+  }
+
+  prove every way: Orientation {
+    lines_up(way, twin.marks, other.landmarks) == lines_up(way, map.marks, mirror.landmarks)
+  }
+}
+
+proof fn taken_map_has_no_fault(
+  map: Honeycomb,
+  earlier: [Honeycomb],
+  mirror: Mirror,
+  fit: Placement,
+  reason: Reason,
+) {
+  require mirror.takes(map, fit), is_only_way(fit.orientation, map.marks, mirror.landmarks)
+  claim reason is :wrong_face(_) or not reason.is_true_of(map, earlier, mirror)
+}
+
+// Whether the maps differ in nothing but their faces.
+spec fn are_drawn_alike(maps: [Honeycomb], others: [Honeycomb]) -> Bool {
+  others.size == maps.size and every i, map in maps {
+    map.segments == others[i].segments and map.marks == others[i].marks
+  }
+}
+
+// Maps that are drawn like accepted ones can only be refused for their faces.
+proof fn only_faces_can_refuse(maps: List<Honeycomb>, others: List<Honeycomb>) {
+  require maps.size > 0, are_drawn_alike(maps, others)
+  claim if reconcile(maps) returns mirror and faces_agree(others, mirror.placements) {
+    not (reconcile(others) fails _)
+  }
+
+  if reconcile(maps) returns mirror
+      and faces_agree(others, mirror.placements)
+      and reconcile(others) fails refusal {
+    i = refusal.map_index
+    prove every other: Mirror {
+      every slide: Placement {
+        if other.is_laid_out_by(others[0], slide) {
+          not refusal.reason.is_true_of(others[i], others[..i], other)
+        }
+      }
+    } by {
+      map_has_one_layout(maps[0], mirror, mirror.placements[0], other, slide)
+      same_fit(maps[i], mirror, mirror.placements[i], others[i], other)
+      if refusal.reason is :wrong_face(j) and 0 <= j < i {
+        same_fit(maps[j], mirror, mirror.placements[j], others[j], other)
+      } else {
+        taken_map_has_no_fault(others[i], others[..i], other, mirror.placements[i], refusal.reason)
+      }
+    }
+  }
+}

@@ -35,8 +35,29 @@ proof fn true_map_lines_up(
   claim lines_up(undo(view.orientation), map.marks, mirror.landmarks)
 }
 
+// A true map is flipped to fit exactly if it was drawn flipped.
+proof fn true_map_flips_back(
+  map: Honeycomb,
+  first: Honeycomb,
+  view: Placement,
+  mirror: Mirror,
+  slide: Placement,
+) {
+  require mirror.is_laid_out_by(first, slide), uses_each_letter_once(first.marks)
+  require has_marks_of(map, first, view), alignment.has_triangle(map.marks)
+  claim every fit: Placement {
+    if mirror.takes(map, fit) { fit.orientation.is_flipped == view.orientation.is_flipped }
+  } by {
+    true_map_lines_up(map, first, view, mirror, slide)
+    alignment.three_marks_are_enough(map.marks, mirror.landmarks)
+    fit_lines_up(fit, map.marks, mirror.landmarks)
+  }
+}
+
+// A wrong face is left out here, since it's a fault of two maps.
 proof fn true_map_has_no_fault(
   map: Honeycomb,
+  earlier: [Honeycomb],
   first: Honeycomb,
   view: Placement,
   mirror: Mirror,
@@ -46,7 +67,7 @@ proof fn true_map_has_no_fault(
   require mirror.is_laid_out_by(first, slide), uses_each_letter_once(first.marks)
   require has_segments_of(map, first, view), has_marks_of(map, first, view)
   require alignment.has_triangle(map.marks)
-  claim not reason.is_true_of(map, mirror)
+  claim reason is :wrong_face(_) or not reason.is_true_of(map, earlier, mirror)
 
   true_map_lines_up(map, first, view, mirror, slide)
   alignment.three_marks_are_enough(map.marks, mirror.landmarks)
@@ -268,10 +289,24 @@ proof fn only_way_needs_a_mark(way: Orientation, marks: [Mark], landmarks: Landm
     or lines_up(Orientation { ..way, is_flipped: not way.is_flipped }, marks, landmarks)
 }
 
-proof fn view_has_no_fault(pair: Pair, fit: Placement, reason: Reason) {
+// A flip of the view, or of the mirror, changes whether the map is flipped to fit.
+proof fn view_flips_along(pair: Pair, fit: Placement) {
+  require pair.is_alike(), is_only_way(fit.orientation, pair.map.marks, pair.mirror.landmarks)
+  claim every refit: Placement {
+    if pair.other.takes(pair.moved, refit) {
+      (refit.orientation.is_flipped != fit.orientation.is_flipped)
+        == (pair.view.orientation.is_flipped != pair.way.is_flipped)
+    }
+  } by {
+    fit_lines_up(refit, pair.moved.marks, pair.other.landmarks)
+    only_ways_agree(pair, fit.orientation, refit.orientation)
+  }
+}
+
+proof fn view_has_no_fault(pair: Pair, earlier: [Honeycomb], fit: Placement, reason: Reason) {
   require pair.is_alike(), pair.mirror.takes(pair.map, fit)
   require is_only_way(fit.orientation, pair.map.marks, pair.mirror.landmarks)
-  claim not reason.is_true_of(pair.moved, pair.other)
+  claim reason is :wrong_face(_) or not reason.is_true_of(pair.moved, earlier, pair.other)
 
   expected = then(undo(pair.view.orientation), then(fit.orientation, pair.way))
   prove every refit: Orientation {
