@@ -32,6 +32,7 @@ pub type Problem =
   | late_header
   | repeated_header
   | unknown_face
+  | bad_count
 
 table Problem.message(self) -> Str {
   :unknown_symbol   => "expected . for clean, * for dirty, ? for not seen or - for a gap"
@@ -45,6 +46,7 @@ table Problem.message(self) -> Str {
   :late_header      => "this line has to come above the first row"
   :repeated_header  => "a map may have only one line of this kind"
   :unknown_face     => "expected face: front or face: rear"
+  :bad_count        => "expected only digits, as in segments: 36"
 }
 
 pub type ReadError = no_segments | misdrawn(Position, Problem)
@@ -148,7 +150,7 @@ spec fn states_face(row: [u8], face: Face) -> Bool {
 }
 
 // What has been read so far. There's no start until the first segment.
-type Reader { map: Honeycomb = Honeycomb {}, start: Position? = none }
+type Reader { map: Honeycomb = Honeycomb {}, start: Position? = none, count: List<u8>? = none }
 
 fn Reader.add_segment(edit self, position: Position, condition: Condition) {
   start = @start else position
@@ -210,10 +212,16 @@ fn value_after(key: [u8], row: [u8]) -> [u8]? {
   rest.trim_start_chars(" ")
 }
 
-type Header = face(Face)
+// A count is kept as it's written, since it may have too many digits for an Int.
+type Header = face(Face) | count(List<u8>)
 
 // Returns none if the line isn't a header, and fails if it's one with a wrong value.
 fn header_in(row: [u8], position: Position) -> Header? {
+  if value_after("segments:", row) is some(digits) {
+    if digits.size > 0 and digits.all(digit => digit.is_digit()) { return :count(digits) }
+    fail ReadError.misdrawn(position, :bad_count)
+  }
+
   word = try value_after("face:", row)
   if word == "front" { return :face(:front) }
   if word == "rear" { return :face(:rear) }
@@ -225,6 +233,10 @@ fn Reader.add_header(edit self, position: Position, header: Header) {
     :face(face) => {
       if @map.face is not none { fail ReadError.misdrawn(position, :repeated_header) }
       @map.face = face
+    }
+    :count(digits) => {
+      if @count is not none { fail ReadError.misdrawn(position, :repeated_header) }
+      @count = digits
     }
   }
 }

@@ -199,16 +199,26 @@ test "gaps that are spaced as segments are make a row" (margin: Margin, dashes: 
   expect parse(".\n{" ".repeat(margin)}{"-   ".repeat(dashes)}\n*") == parse(".\n-\n*")
 }
 
-test "a face is read among any lines that aren't rows, however it's spaced" (
+test "headers are read in either order among lines that aren't rows, however they're spaced" (
   face: Face,
   above: List<Aside>,
+  between: List<Aside>,
   below: List<Aside>,
+  is_count_first: Bool,
   margins: [Margin; 3],
 ) {
   [left, middle, right] = arrays.map(margins, margin => " ".repeat(margin))
   rows: List<Text> = ["  *A  *", "?   .   *B"]
+  var headers: List<Text> = [
+    "{left}face:{middle}{face.name}{right}",
+    "{left}segments:{middle}5{right}",
+  ]
+  if is_count_first { headers.reverse() }
+
   lines = above.map(aside => aside.line())
-    + ["{left}face:{middle}{face.name}{right}"]
+    + headers[..1]
+    + between.map(aside => aside.line())
+    + headers[1..]
     + below.map(aside => aside.line())
   for ending in ["\n", "\r\n"] {
     expect parse((lines + rows).join(ending)) == Drawing {
@@ -233,4 +243,14 @@ test "a face that's misspelled, repeated or below a row is refused, with its lin
   expect error_in(".\n\nface: rear") == misdrawn(3, 1, :late_header)
   expect error_in("-\nface: rear\n.") == misdrawn(2, 1, :late_header)
   expect error_in("face: rear\n") == :no_segments
+}
+
+test "a count that isn't digits alone, is repeated or is below a row is refused, with its line" {
+  for value in ["", "one", "+1", "-1", "1.0", "0x1", "0_1", "0,001", "0 1", "1 *", "١"] {
+    expect error_in("\nsegments: {value}\n.") == misdrawn(2, 1, :bad_count)
+  }
+
+  expect error_in("\nSegments: 1\n.") == misdrawn(2, 1, :stray_mark)
+  expect error_in("segments: 1\nface: rear\nsegments: 1\n.") == misdrawn(3, 1, :repeated_header)
+  expect error_in("face: rear\n.\n# That's all.\nsegments: 1") == misdrawn(4, 1, :late_header)
 }

@@ -163,6 +163,72 @@ test "a face is held against the earliest map that states one" with scenarios {
   })
 }
 
+test "maps with true faces and counts get the usual report" with scenarios {
+  expected = """
+    Maps
+      front.txt: as drawn
+      rear.txt: flipped
+
+    Honeycomb, as drawn: 6 clean (.), 1 dirty (*), 0 not seen (?)
+
+      .A  .B
+    .   .C  *
+      .   .
+
+    Clean in front.txt, but dirty in another map: 1 segment
+      (1,1)
+
+    Cleaning batches
+
+      .A  .B
+    .   .C  1
+      .   .
+
+    Batch 1: 1 segment
+      (1,1)
+
+    """
+  with_tool(() => {
+    write_file(
+      "front.txt",
+      "  # From the platform, map #1.\nface: front\nsegments: 7\n\n  .A  .B\n.   .C  .\n  .   .\n",
+    )
+    write_file("rear.txt", "segments:7\n-----\n  face:  rear \n  .B  .A\n*   .C  .\n  .   .\n")
+    expect run_command("front.txt rear.txt") == CommandResult { stdout: expected }
+  })
+}
+
+test "a partial map gives its own count, and the first map needn't be a front view" with scenarios {
+  expected = """
+    Maps
+      layout.txt: as drawn
+      under.txt: as drawn
+      over.txt: flipped
+
+    Honeycomb, as drawn: 6 clean (.), 1 dirty (*), 0 not seen (?)
+
+      .B  .A
+    *   .C  .
+      .   .
+
+    Cleaning batches
+
+      .B  .A
+    1   .C  .
+      .   .
+
+    Batch 1: 1 segment
+      (-2,1)
+
+    """
+  with_tool(() => {
+    write_file("layout.txt", "  .B  .A\n?   .C  .\n  .   .\n")
+    write_file("under.txt", "face: rear\nsegments: 4\n  .B  .A\n*   ?C  -\n")
+    write_file("over.txt", "face: front\n  .A  .B\n.   .C  *\n")
+    expect run_command("layout.txt under.txt over.txt") == CommandResult { stdout: expected }
+  })
+}
+
 test "a face doesn't settle ambiguous marks" with scenarios {
   with_tool(() => {
     write_file("front.txt", "face: front\n  .A  .B\n.   .C  .\n  .   .\n")
