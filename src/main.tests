@@ -72,6 +72,13 @@ test "a # that's written for a segment doesn't hide the dirty one after it" with
   })
 }
 
+test "a map that has lost its last row isn't believed" with scenarios {
+  with_tool(() => {
+    write_file("cut.txt", "segments: 7\n  .A  .B\n.   .C  .\n")
+    expect run_command("cut.txt") == refusal("cut.txt: the map says 7 segments, but has 5")
+  })
+}
+
 test "ruled lines don't pull neighboring rows apart" with scenarios {
   message = "a blank line, a comment or a ruled line can't come between rows"
   with_tool(() => {
