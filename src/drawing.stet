@@ -149,6 +149,11 @@ spec fn states_face(row: [u8], face: Face) -> Bool {
   }
 }
 
+// Whether a line states this count, if it states one at all.
+spec fn allows_count(row: [u8], count: Int) -> Bool {
+  if value_after("segments:", row.trim_end()) is some(digits) { digits.parse_digits(10) == count }
+}
+
 // What has been read so far. There's no start until the first segment.
 type Reader { map: Honeycomb = Honeycomb {}, start: Position? = none, count: List<u8>? = none }
 
@@ -295,6 +300,11 @@ pub fn parse(text: [u8]) -> Drawing {
     every face: Face {
       (result.map.face == face) == any row in rows_of(text) { states_face(row, face) }
     }
+  }
+
+  // It has as many segments as any line says.
+  claim if succeeds {
+    every row in rows_of(text) { allows_count(row, result.map.segments.size) }
   }
 
   var reader = Reader {}, line = 0, last_row: Int? = none

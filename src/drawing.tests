@@ -254,3 +254,15 @@ test "a count that isn't digits alone, is repeated or is below a row is refused,
   expect error_in("segments: 1\nface: rear\nsegments: 1\n.") == misdrawn(3, 1, :repeated_header)
   expect error_in("face: rear\n.\n# That's all.\nsegments: 1") == misdrawn(4, 1, :late_header)
 }
+
+test "a map that states its count loses no segment unnoticed, wherever it's cut" {
+  (header, rows) = ("segments: 6\n", "  *A  ?\n.   -   *B\n  *C  *\n")
+  for from in 0..rows.size {
+    for to in from + 1..=rows.size {
+      for patch in ["", "#"] {
+        found = parse("{header}{rows[..from]}{patch}{rows[to..]}") catch _ { continue }
+        expect found.map.segments.size == 6
+      }
+    }
+  }
+}
