@@ -4,7 +4,6 @@
 - **Which reading wins when two maps disagree?** The spec says only that readings are merged, and maps carry no dates. Dirty wins here, whatever the order of the maps, and the disagreement is printed. So a map from before a cleaning must not be given with those from after it.
 - **What does the crew's text look like?** The spec gives no sample. README.md has the format that was chosen, with three conditions: clean, dirty and not seen. Dirty means due for cleaning.
 - **Where do the marks really lie?** The spec gives no layout, so the first map is taken as the layout, and has to show every segment and every mark.
-- **Should a map say that it's complete?** A file that has lost its last rows is accepted if enough marks are left, and its lost dirty segments aren't in the plan. An end line, or a count of segments in each map, would expose that.
 - **Should repeated options add up?** The last one counts, so `--flip --flip` flips once, and `--turn 3 --turn 3` turns by three. The picture's heading says what was drawn. The spec's two flips and six turns are taken to be about maps, and not about the command line.
 
 ## Rules that must always hold
@@ -14,9 +13,9 @@
 4. Every segment that's due for cleaning is in exactly one batch, and no other segment is in any.
 5. No batch removes two neighboring segments together.
 6. Where a crew stood, above or below and on whichever side, makes no difference to which segments are due.
-7. No plan is printed from maps that contradict the faces that they state.
+7. No plan is printed from maps that contradict the faces or the counts that they state.
 8. If a true first map and a later map state their true faces, and three of the later one's marks aren't in a line on the mirror, then misplacing one of its marks, or swapping two, never gives a plan.
-9. Adding true faces never changes a report, or lets in a map that was refused.
+9. Adding true faces and counts never changes a report, or lets in a map that was refused.
 
 ## Other rules
 - The plan has as few batches as possible. A batch has no size limit, and batches aren't evened out.

@@ -49,13 +49,20 @@ table Problem.message(self) -> Str {
   :bad_count        => "expected only digits, as in segments: 36"
 }
 
-pub type ReadError = no_segments | misdrawn(Position, Problem)
+pub type ReadError =
+  | no_segments
+  | misdrawn(Position, Problem)
+  | miscounted(stated: Text, drawn: Int)
 
 ReadError is Shown {
   fn text(self) -> Text {
     match self {
       :no_segments => "the map has no segments"
       :misdrawn(position, problem) => "{position}: {problem.message()}"
+      :miscounted(stated, drawn) => {
+        noun = if stated == "1" { "segment" } else { "segments" }
+        "the map says {stated} {noun}, but has {drawn}"
+      }
     }
   }
 }
@@ -222,6 +229,11 @@ type Header = face(Face) | count(List<u8>)
 
 // Returns none if the line isn't a header, and fails if it's one with a wrong value.
 fn header_in(row: [u8], position: Position) -> Header? {
+  // A header hides no segment or mark.
+  claim if succeeds and result is not none {
+    every symbol in row { symbol is not '.' | '*' | '?' | 'A'..='Z' }
+  }
+
   if value_after("segments:", row) is some(digits) {
     if digits.size > 0 and digits.all(digit => digit.is_digit()) { return :count(digits) }
     fail ReadError.misdrawn(position, :bad_count)
@@ -244,6 +256,11 @@ fn Reader.add_header(edit self, position: Position, header: Header) {
       @count = digits
     }
   }
+}
+
+fn check_count(digits: [u8], drawn: Int) {
+  stated = digits.parse_digits(10) else fail ReadError.miscounted(digits.utf8_lossy(), drawn)
+  if stated != drawn { fail ReadError.miscounted("{stated}", drawn) }
 }
 
 // Whether a line only has dashes, and they aren't spaced as a row's gaps would be.
@@ -327,8 +344,15 @@ pub fn parse(text: [u8]) -> Drawing {
       any i in 0..line { is_mark_in_row(mark, rows_of(text)[i], i + 1, reader.start) }
     }
 
+    invariant every i in 0..line { not rows_of(text)[i].has('#') }
     invariant every face: Face {
       (reader.map.face == face) == any i in 0..line { states_face(rows_of(text)[i], face) }
+    }
+
+    invariant every i in 0..line {
+      if value_after("segments:", rows_of(text)[i].trim_end()) is some(digits) {
+        reader.count is some(kept) and kept == digits
+      }
     }
 
     prove whole_line == lines[line]
@@ -341,6 +365,7 @@ pub fn parse(text: [u8]) -> Drawing {
     }
 
     row = drawn.trim_end()
+    prove row == rows_of(text)[line - 1].trim_end()
     if row.is_empty() or is_ruled(row) { continue }
 
     line_start = Position { line, column: 1 }
@@ -358,6 +383,7 @@ pub fn parse(text: [u8]) -> Drawing {
     last_row = line
   }
 
+  if reader.count is some(digits) { check_count(digits, reader.map.segments.size) }
   start = reader.start else fail ReadError.no_segments
   Drawing { map: reader.map, start }
 }

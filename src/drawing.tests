@@ -266,3 +266,18 @@ test "a map that states its count loses no segment unnoticed, wherever it's cut"
     }
   }
 }
+
+test "a count has to be exact, however many digits it has" {
+  expect error_in("segments: {"0".repeat(each(0, 1, 30))}3\n.A  -   *   ?") is none
+  for stated in ["0", "2", "4", "18446744073709551619"] {
+    expect error_in("segments: {stated}\n.A  -   *   ?\n# .*?") == :miscounted(stated, 3)
+  }
+
+  expect error_in("segments: 07\n") == :miscounted("7", 0)
+}
+
+test "a slip on any line comes before a wrong count" {
+  expect error_in("segments: 1\n.   .\n  .   x") == misdrawn(3, 7, :unknown_symbol)
+  expect error_in("segments: {"9".repeat(30)}\n.\n\n.") == misdrawn(3, 1, :missing_row)
+  expect error_in("segments: 2\n.\nface: rear") == misdrawn(3, 1, :late_header)
+}

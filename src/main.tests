@@ -79,6 +79,27 @@ test "a map that has lost its last row isn't believed" with scenarios {
   })
 }
 
+test "each slip in a header is explained, ahead of an earlier map's misfit" with scenarios {
+  rows = "  .A  .B\n.   .C  .\n  .   .\n"
+  with_tool(() => {
+    write_file("misfit", "*A\n")
+    for (text, message) in [
+      (
+        "face: front\nsegments: 7\nface: front\n{rows}",
+        "line 3, column 1: a map may have only one line of this kind",
+      ),
+      ("{rows}face: front\n", "line 4, column 1: this line has to come above the first row"),
+      ("face: back\n{rows}", "line 1, column 1: expected face: front or face: rear"),
+      ("segments: +7\n{rows}", "line 1, column 1: expected only digits, as in segments: 36"),
+      ("segments: 1\n{rows}", "the map says 1 segment, but has 7"),
+    ] {
+      write_file("bad", text)
+      expect run_command("bad") == refusal("bad: {message}")
+      expect run_command("front misfit bad") == refusal("bad: {message}")
+    }
+  })
+}
+
 test "ruled lines don't pull neighboring rows apart" with scenarios {
   message = "a blank line, a comment or a ruled line can't come between rows"
   with_tool(() => {

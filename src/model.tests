@@ -9,12 +9,17 @@ pub data Cell { at: Spot, symbol: Char, mark: Char? = none }
 pub data Side { is_flipped: Bool, turns: Int }
 
 // A crew's map, and the file that it's in.
-pub data Sheet { name: Text, cells: List<Cell>, says_rear: Bool? }
+pub data Sheet { name: Text, cells: List<Cell>, says_rear: Bool? = none, count: Int? = none }
 
 // Returns the lines above the picture.
 pub fn Sheet.headers(self) -> Text {
-  is_rear = @says_rear else return ""
-  if is_rear { "face: rear\n" } else { "face: front\n" }
+  var text = ""
+  if @says_rear is some(is_rear) {
+    text.add(if is_rear { "face: rear\n" } else { "face: front\n" })
+  }
+
+  if @count is some(count) { text.add("segments: {count}\n") }
+  text
 }
 
 // Turns about a segment at (0, 0), so x + y is even.
@@ -149,6 +154,13 @@ fn checked_fit(sheet: Sheet, sheets: [Sheet], mirror: [Cell]) -> Fit {
 pub type Survey { names: List<Text>, fits: List<Fit>, cells: List<Cell> }
 
 pub fn survey(sheets: [Sheet]) -> Survey {
+  for sheet in sheets {
+    if sheet.count is some(count) and count != sheet.cells.size {
+      said = count.with_noun("segment", "segments")
+      fail Refused { message: "{sheet.name}: the map says {said}, but has {sheet.cells.size}" }
+    }
+  }
+
   marks = sheets[0].cells.filter(cell => cell.mark is not none)
   origin = marks.min_by(cell => cell.mark else 'Z')?.at else Spot { x: 0, y: 0 }
   mirror = sheets[0].cells.map(cell => Cell { ..cell, at: cell.at.minus(origin) })

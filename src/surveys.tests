@@ -73,10 +73,12 @@ fn any_sheets(edit rng: Rng) -> List<Sheet> {
       cell.symbol = if rng.chance(hidden) { '?' } else if rng.chance(dirt) { '*' } else { '.' }
     }
 
-    // Most crews state their face, and a few get it wrong.
+    // Most crews state their face and their count, and a few get them wrong.
     side = any_side(edit rng)
     says_rear = if rng.chance(0.7) { side.is_flipped != rng.chance(0.1) } else { none }
-    sheets.push(Sheet { name: "map{i}", cells: model.seen_from(cells, side), says_rear })
+    miscount = if rng.chance(0.05) { rng.between(-1, 3) } else { 0 }
+    count = if rng.chance(0.7) { cells.size + miscount } else { none }
+    sheets.push(Sheet { name: "map{i}", cells: model.seen_from(cells, side), says_rear, count })
   }
 
   sheets
@@ -104,6 +106,9 @@ fn expect_as_modeled(seed: u64) -> Text {
 
   plan = survey.plan_in(result.stdout)
   expect result == CommandResult { stdout: survey.report(plan, view) }
+
+  // The faces and counts made no difference to the report.
+  expect run_on(sheets.map(sheet => Sheet { name: sheet.name, cells: sheet.cells }), view) == result
 
   // Neither the view nor the later crews' sides and order move a segment to another batch.
   var others = copy sheets

@@ -38,8 +38,8 @@ hexagon() {
   }'
 }
 
-hexagon 1 0 > front
-hexagon -1 1 > rear
+{ printf 'face: front\nsegments: 1000519\n'; hexagon 1 0; } > front
+{ printf 'face: rear\nsegments: 1000519\n'; hexagon -1 1; } > rear
 "$PROGRAM" front rear --turn 1 > out
 grep -q ' 0 clean (.), 1000519 dirty' out
 
