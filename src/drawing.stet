@@ -150,15 +150,24 @@ spec fn rows_of(text: [u8]) -> [[u8]] {
 }
 
 spec fn states_face(row: [u8], face: Face) -> Bool {
-  value_after("face:", row.trim_end()) is some(word) and match face {
+  value_after("face:", row) is some(word) and match face {
     :front => word == "front"
     :rear => word == "rear"
   }
 }
 
+spec fn count_segments(row: [u8]) -> Int { row.count(symbol => symbol is '.' | '*' | '?') }
+
 // Whether a line states this count, if it states one at all.
 spec fn allows_count(row: [u8], count: Int) -> Bool {
   if value_after("segments:", row.trim_end()) is some(digits) { digits.parse_digits(10) == count }
+}
+
+proof fn trimming_keeps_count(row: [u8]) {
+  claim count_segments(row.trim_end()) == count_segments(row)
+
+  rest = row[row.trim_end().size..]
+  prove row == row.trim_end() + rest and count_segments(rest) == 0
 }
 
 // What has been read so far. There's no start until the first segment.
@@ -183,6 +192,10 @@ fn Reader.add_mark(edit self, position: Position, letter: Char) {
 
 fn Reader.add_row(edit self, line: Int, row: [u8]) {
   claim if succeeds { is_row_read(row, line, @map.segments, @start) }
+  claim if succeeds {
+    @map.segments.size == (old @map.segments).size + count_segments(row)
+  }
+
   claim (old @start) is none or @start == old @start
   claim every segment in old @map.segments { @map.segments.has(segment) }
   claim every segment in @map.segments {
@@ -197,6 +210,7 @@ fn Reader.add_row(edit self, line: Int, row: [u8]) {
   }
 
   for index, symbol in row {
+    invariant @map.segments.size == (old @map.segments).size + count_segments(row[..index])
     invariant if index > 0 and row[index - 1] is '.' | '*' | '?' {
       @start is some(first)
         and @map.segments.last() is some(last)
@@ -229,6 +243,10 @@ type Header = face(Face) | count(List<u8>)
 
 // Returns none if the line isn't a header, and fails if it's one with a wrong value.
 fn header_in(row: [u8], position: Position) -> Header? {
+  claim if succeeds {
+    every face: Face { (result == :face(face)) == states_face(row, face) }
+  }
+
   // A header hides no segment or mark.
   claim if succeeds and result is not none {
     every symbol in row { symbol is not '.' | '*' | '?' | 'A'..='Z' }
@@ -315,11 +333,15 @@ pub fn parse(text: [u8]) -> Drawing {
   // The map has a face exactly if a line states it.
   claim if succeeds {
     every face: Face {
-      (result.map.face == face) == any row in rows_of(text) { states_face(row, face) }
+      (result.map.face == face) == any row in rows_of(text) { states_face(row.trim_end(), face) }
     }
   }
 
-  // It has as many segments as any line says.
+  // It has as many segments as are drawn, and as any line says.
+  claim if succeeds {
+    result.map.segments.size == rows_of(text).sum(row => count_segments(row))
+  }
+
   claim if succeeds {
     every row in rows_of(text) { allows_count(row, result.map.segments.size) }
   }
@@ -346,9 +368,11 @@ pub fn parse(text: [u8]) -> Drawing {
 
     invariant every i in 0..line { not rows_of(text)[i].has('#') }
     invariant every face: Face {
-      (reader.map.face == face) == any i in 0..line { states_face(rows_of(text)[i], face) }
+      (reader.map.face == face)
+        == any i in 0..line { states_face(rows_of(text)[i].trim_end(), face) }
     }
 
+    invariant reader.map.segments.size == rows_of(text)[..line].sum(row => count_segments(row))
     invariant every i in 0..line {
       if value_after("segments:", rows_of(text)[i].trim_end()) is some(digits) {
         reader.count is some(kept) and kept == digits
@@ -366,6 +390,10 @@ pub fn parse(text: [u8]) -> Drawing {
 
     row = drawn.trim_end()
     prove row == rows_of(text)[line - 1].trim_end()
+    prove count_segments(row) == count_segments(rows_of(text)[line - 1]) by {
+      trimming_keeps_count(rows_of(text)[line - 1])
+    }
+
     if row.is_empty() or is_ruled(row) { continue }
 
     line_start = Position { line, column: 1 }
