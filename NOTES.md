@@ -1,10 +1,7 @@
 # Notes
 
 ## Open questions about the spec
-- **Which reading wins when two maps disagree?** The spec says only that readings are merged, and maps carry no dates. Dirty wins here, whatever the order of the maps, and the disagreement is printed. So a map from before a cleaning must not be given with those from after it.
-- **What does the crew's text look like?** The spec gives no sample. README.md has the format that was chosen, with three conditions: clean, dirty and not seen. Dirty means due for cleaning.
-- **Where do the marks really lie?** The spec gives no layout, so the first map is taken as the layout, and has to show every segment and every mark.
-- **Should repeated options add up?** The last one counts, so `--flip --flip` flips once, and `--turn 3 --turn 3` turns by three. The picture's heading says what was drawn. The spec's two flips and six turns are taken to be about maps, and not about the command line.
+None.
 
 ## Rules that must always hold
 1. Six turns of sixty degrees, or two identical flips, restore a map exactly.
@@ -15,7 +12,7 @@
 6. Where a crew stood, above or below and on whichever side, makes no difference to which segments are due.
 7. No plan is printed from maps that contradict the faces or the counts that they state.
 8. If a true first map and a later map state their true faces, and three of the later one's marks aren't in a line on the mirror, then misplacing one of its marks, or swapping two, never gives a plan.
-9. Adding true faces and counts never changes a report, or lets in a map that was refused.
+9. Adding true faces and counts never changes a report, or lets in a map that was refused. They can only expose a slip.
 
 ## Other rules
 - The plan has as few batches as possible. A batch has no size limit, and batches aren't evened out.
@@ -26,5 +23,7 @@
 - A blank line, a comment line or a ruled line such as `-----` is refused between rows, since it could shift the rows below, and is ignored above or below the map. A row with no segments is written as `-`, or as several that are spaced as segments are.
 - Lines end with LF or CR LF. A comment that holds another kind of line break, such as a lone CR, is refused, since a row could be hidden after it.
 - A `#` after anything but white space is refused at that `#`, ahead of any other slip on its line.
+- White space at the end of a `face:` or `segments:` line is ignored, as on any line. A tab elsewhere in one is refused. A row of gaps counts as a row, so these lines go above it.
+- A count may have leading zeros, and any number of digits. A file that has lost all its rows is refused for its count.
 - A letter may mark only one segment in a map.
 - Only one fault is reported. Every file is read before any is lined up, so a misdrawn map is named ahead of an earlier one that doesn't fit.

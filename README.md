@@ -47,7 +47,8 @@ Each line under "Maps" says what was done to that map to line it up with the fir
 drawn 60 degrees clockwise from the first is "turned 300 degrees clockwise".
 
 The pictures are drawn as the first map is. For a crew that stands elsewhere, `--flip` swaps left and
-right, and `--turn N` then turns them clockwise by N times sixty degrees.
+right, and `--turn N` then turns them clockwise by N times sixty degrees. If an option is repeated, the
+last one counts.
 
 Coordinates `(q,r)` start at the mark that's first in the alphabet. In the first map, q counts steps to
 the right, and r counts steps down and to the right. The options don't change them.
@@ -58,6 +59,9 @@ command line, a file that can't be read or output that can't be written.
 ## Writing a map
 
     # From underneath, by the east stairs. The far rows were out of sight.
+    face: rear
+    segments: 32
+
           .   *   .   .B
         .   *   *   .   .
       .   .   .   .   .   .
@@ -70,25 +74,54 @@ command line, a file that can't be read or output that can't be written.
 - `#` starts a comment, which needs a line of its own, above or below the rows.
 - Segments are 4 columns apart, and each row is staggered by 2 from the one above. Use spaces, not tabs.
 - A capital letter right after a segment is a reference mark. The marks alone tell which way round a map
-  is, so they have to fit in exactly one way. Three that aren't in a line are always enough.
+  is, so they have to fit in exactly one way. Three that aren't in a line are always enough, and two can
+  be.
 - The first map shows every segment and every mark. Later maps may show just a part.
-- If maps disagree, dirty wins, and the report says where.
+- If maps disagree, dirty wins, and the report says where. So don't mix maps from before and after a
+  cleaning.
+
+### State the face and the count
+
+Both lines are optional, but write them in every map. Each exposes a slip that would give a wrong plan.
+
+- `face: front` or `face: rear` says which face the crew saw. Each map that states a face is held against
+  the earliest one that does. Their marks have to make them mirror images if their faces differ, and
+  mustn't if they're the same. Otherwise the later map is refused. A face doesn't settle ambiguous marks.
+- `segments: N` counts the `.`, `*` and `?` in that map, in digits alone, so a partial map gives its own
+  number. The map is refused if that's wrong, as it is when the file has lost its end.
+
+They go above the first row, in either order, once each, and in lower case. Spaces may come at the start,
+after the colon and at the end.
+
+These checks have limits:
+
+- A face is checked only when two maps state one.
+- Swapped marks can still pass as a half turn when all the marks are in a line. With only two marks, a
+  misplaced one can pass as a turn too. So show three that aren't in a line.
+- Without a count, a lost end, or a first or last row that starts with `#`, goes unnoticed.
 
 ## What's proved, and what's tested
 
 Proved, for every run that finishes:
 
 - **Reading.** If a text is read as a map, its segments and marks are just those that are written
-  outside its comments, each in its place, and each segment with its condition. No letter marks two
-  segments.
+  outside its comment lines, each in its place, and each segment with its condition. No other line has a
+  `#`, and no letter marks two segments. The map has the face that its `face:` line states, and the number
+  on its `segments:` line is how many are drawn.
 - **Turning.** Six turns of sixty degrees, or two identical flips about any axis, restore a map exactly.
   No turn or flip changes which segments are neighbors.
 - **The layout.** The mirror has the first map's segments and marks and no others, as they're drawn there,
   with the mark that's first in the alphabet at `(0,0)`.
 - **Accepting.** Maps that were read are merged exactly if, for each of them, just one way of turning,
-  flipping and sliding it puts its marks on the mirror's, and that puts all its segments on the mirror.
-  So a map of any part of the mirror, from any side, is accepted if it has three marks that aren't in a
-  line. Otherwise the first map that doesn't fit is picked out, for a fault that it really has.
+  flipping and sliding it puts its marks on the mirror's, and that puts all its segments on the mirror,
+  and no two maps then contradict the faces that they state. So maps of any parts of the mirror, from any
+  sides, are accepted if each has three marks that aren't in a line, and states its true face or none.
+  Otherwise the first map that doesn't fit is picked out, for a fault that it really has.
+- **Slips in the marks.** If a true first map and a later one state their true faces, and three of the
+  later one's marks aren't in a line on the mirror, then misplacing one of its marks, or swapping two,
+  gets the maps refused.
+- **Adding faces.** That never lets in maps that were refused. If their marks bear the faces out, accepted
+  maps are still accepted, and are merged just as before.
 - **Merging.** A segment is dirty exactly if some map shows it dirty. It's clean exactly if some map shows
   it clean and none shows it dirty.
 - **Where a crew stood.** If maps are accepted, so are the same readings drawn from any other sides, above
@@ -109,6 +142,8 @@ The proofs stop before the report's text. These are only tested:
 - That a well drawn text is read and not refused, and that one which is misdrawn is refused with the
   right message. That includes a comment that would hide a row, and a line between rows that would shift
   them.
+- Which lines are taken for `face:` and `segments:` lines, and that adding true ones leaves the rest of a
+  file read or refused as before, and every byte of the report the same.
 - That the command line's files and options reach the proved code as given.
 - That the order of the later maps, and the sides they were made from, don't move a segment to another
   batch.
@@ -116,4 +151,4 @@ The proofs stop before the report's text. These are only tested:
   the program runs, so an overflow would stop it and not give a wrong plan.
 
 Nothing can check that a map is true to the mirror. One whose marks are on the wrong segments, but still
-fit in one way, is believed. So is one that has lost its last rows.
+fit in one way and contradict no stated face, is believed.

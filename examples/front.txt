@@ -1,4 +1,7 @@
 # From the platform, on the north side.
+face: front
+segments: 36
+
       .   .A  .   *
     .   .   *   *   .
   .   *   .   .   .   .

@@ -66,10 +66,14 @@ test "a # after anything but white space is refused, at the line's first #" {
     == misdrawn(1, 5, :trailing_comment)
 }
 
-test "any bytes are read or refused, and each segment is where it was written" (noise: List<u8>) {
-  // Noise is seldom a map, so it's also tried in a map's own symbols.
+// Noise is seldom a map, unless it's put in a map's own symbols.
+fn in_map_symbols(noise: [u8]) -> List<u8> {
   symbols = "*.?A#-\n     ".bytes
-  for text in [noise, noise.map(byte => symbols[Int(byte) % symbols.size])] {
+  noise.map(byte => symbols[Int(byte) % symbols.size])
+}
+
+test "any bytes are read or refused, and each segment is where it was written" (noise: List<u8>) {
+  for text in [noise, in_map_symbols(noise)] {
     drawing = parse(text) catch _ { continue }
     lines = (text.strip_prefix(byte_order_mark) else text).split('\n').list()
     for found in drawing.map.segments {
@@ -280,4 +284,18 @@ test "a slip on any line comes before a wrong count" {
   expect error_in("segments: 1\n.   .\n  .   x") == misdrawn(3, 7, :unknown_symbol)
   expect error_in("segments: {"9".repeat(30)}\n.\n\n.") == misdrawn(3, 1, :missing_row)
   expect error_in("segments: 2\n.\nface: rear") == misdrawn(3, 1, :late_header)
+}
+
+test "true headers leave any rows read or refused as they were" (noise: List<u8>, face: Face) {
+  rows = in_map_symbols(noise)
+  plain = concat(["\n\n", rows])
+  count = rows.lines()
+    .filter(row => not row.trim().starts_with("#"))
+    .sum(row => row.count(symbol => symbol is '.' | '*' | '?'))
+  stated = concat(["face: {face.name}\nsegments: {count}\n", rows])
+  expect error_in(stated) == error_in(plain)
+
+  var expected = parse(plain) catch _ { return }
+  expected.map.face = face
+  expect parse(stated) == expected
 }
