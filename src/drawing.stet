@@ -165,9 +165,6 @@ spec fn allows_count(row: [u8], count: Int) -> Bool {
 
 proof fn trimming_keeps_count(row: [u8]) {
   claim count_segments(row.trim_end()) == count_segments(row)
-
-  rest = row[row.trim_end().size..]
-  prove row == row.trim_end() + rest and count_segments(rest) == 0
 }
 
 // What has been read so far. There's no start until the first segment.
@@ -210,7 +207,6 @@ fn Reader.add_row(edit self, line: Int, row: [u8]) {
   }
 
   for index, symbol in row {
-    invariant @map.segments.size == (old @map.segments).size + count_segments(row[..index])
     invariant if index > 0 and row[index - 1] is '.' | '*' | '?' {
       @start is some(first)
         and @map.segments.last() is some(last)

@@ -228,12 +228,13 @@ pub fn reconcile(maps: [Honeycomb]) -> Mirror {
     invariant mirror.placements.size == map_index
     invariant every at: Hex { mirror.conditions.has(at) == empty.conditions.has(at) }
     invariant every i in 0..map_index { empty.takes(maps[i], mirror.placements[i]) }
+
+    // Maps that agree with the first to state a face agree with each other.
     invariant faces_agree(maps, mirror.placements)
 
     proof merged_maps_are_taken(empty, maps, mirror.placements)
 
     placement = alignment.align(map.marks, mirror.landmarks) catch misfit {
-      proof fault_is_real(maps, map_index, :misfit(misfit), empty, slide)
       fail Refusal { map_index, reason: :misfit(misfit) }
     }
 
@@ -250,14 +251,12 @@ pub fn reconcile(maps: [Honeycomb]) -> Mirror {
         prove empty.takes(map, placement)
         prove empty.takes(maps[other], mirror.placements[other])
         prove empty.finds_faces_at_odds(maps[other], map)
-        proof fault_is_real(maps, map_index, :wrong_face(other), empty, slide)
         fail Refusal { map_index, reason: :wrong_face(other) }
       }
     }
   }
 
   proof first_map_only_slides(maps[0], empty, slide, mirror.placements[0])
-  proof merged_maps_are_taken(empty, maps, mirror.placements)
   mirror
 }
 

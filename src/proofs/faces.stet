@@ -79,9 +79,7 @@ proof fn map_has_one_layout(
   require is_only_way(slide.orientation, first.marks, mirror.landmarks)
   claim mirror.is_laid_out_like(other)
 
-  only_way_needs_a_mark(slide.orientation, first.marks, mirror.landmarks)
   prove uses_each_letter_once(first.marks)
-  prove slide == other_slide
 }
 
 proof fn same_fit(map: Honeycomb, mirror: Mirror, fit: Placement, twin: Honeycomb, other: Mirror) {
@@ -92,21 +90,6 @@ proof fn same_fit(map: Honeycomb, mirror: Mirror, fit: Placement, twin: Honeycom
   prove every placement: Placement {
     fits(placement, twin.marks, other.landmarks) == fits(placement, map.marks, mirror.landmarks)
   }
-
-  prove every way: Orientation {
-    lines_up(way, twin.marks, other.landmarks) == lines_up(way, map.marks, mirror.landmarks)
-  }
-}
-
-proof fn taken_map_has_no_fault(
-  map: Honeycomb,
-  earlier: [Honeycomb],
-  mirror: Mirror,
-  fit: Placement,
-  reason: Reason,
-) {
-  require mirror.takes(map, fit), is_only_way(fit.orientation, map.marks, mirror.landmarks)
-  claim reason is :wrong_face(_) or not reason.is_true_of(map, earlier, mirror)
 }
 
 // Whether the maps differ in nothing but their faces.
@@ -138,8 +121,6 @@ proof fn only_faces_can_refuse(maps: List<Honeycomb>, others: List<Honeycomb>) {
       same_fit(maps[i], mirror, mirror.placements[i], others[i], other)
       if refusal.reason is :wrong_face(j) and 0 <= j < i {
         same_fit(maps[j], mirror, mirror.placements[j], others[j], other)
-      } else {
-        taken_map_has_no_fault(others[i], others[..i], other, mirror.placements[i], refusal.reason)
       }
     }
   }

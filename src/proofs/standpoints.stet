@@ -298,7 +298,6 @@ proof fn view_flips_along(pair: Pair, fit: Placement) {
         == (pair.view.orientation.is_flipped != pair.way.is_flipped)
     }
   } by {
-    fit_lines_up(refit, pair.moved.marks, pair.other.landmarks)
     only_ways_agree(pair, fit.orientation, refit.orientation)
   }
 }
