@@ -1,5 +1,3 @@
-import arrays
-
 fn segment(q: Int, r: Int, condition: Condition) -> Segment {
   Segment { at: Hex { q, r }, condition }
 }
@@ -209,9 +207,9 @@ test "headers are read in either order among lines that aren't rows, however the
   between: List<Aside>,
   below: List<Aside>,
   is_count_first: Bool,
-  margins: [Margin; 3],
+  margins: (Margin, Margin, Margin),
 ) {
-  [left, middle, right] = arrays.map(margins, margin => " ".repeat(margin))
+  (left, middle, right) = (" ".repeat(margins.0), " ".repeat(margins.1), " ".repeat(margins.2))
   rows: List<Text> = ["  *A  *", "?   .   *B"]
   var headers: List<Text> = [
     "{left}face:{middle}{face.name}{right}",
