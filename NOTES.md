@@ -6,16 +6,20 @@ None.
 ## Rules that must always hold
 1. Six turns of sixty degrees, or two identical flips, restore a map exactly.
 2. A map is used only if its reference marks fit the mirror in exactly one way. If they leave its orientation ambiguous, it's refused.
-3. A segment that any map shows as dirty is due for cleaning, and no other segment is.
+3. A segment that any map shows as dirty is due for cleaning unless the log has it, and no other segment is.
 4. Every segment that's due for cleaning is in exactly one batch, and no other segment is in any.
-5. No batch removes two neighboring segments together.
+5. No batch removes two neighboring segments together, or more segments than `--spares` allows.
 6. Where a crew stood, above or below and on whichever side, makes no difference to which segments are due.
 7. No plan is printed from maps that contradict the faces or the counts that they state.
 8. If a true first map and a later map state their true faces, and three of the later one's marks aren't in a line on the mirror, then misplacing one of its marks, or swapping two, never gives a plan.
 9. Adding true faces and counts never changes a report, or lets in a map that was refused. They can only expose a slip.
+10. With the same maps and `--spares`, logging whole batches as cleaned leaves the other batches exactly as they were, in order, only renumbered.
+11. A saved map, read alone with the same spares, gives the same honeycomb, coordinates and batches as the run that saved it.
+12. Saving never replaces anything or leaves part of a map, and a run whose maps or log are refused saves nothing.
 
 ## Other rules
-- The plan has as few batches as possible. A batch has no size limit, and batches aren't evened out.
+- Without `--spares`, the plan has as few batches as possible for what's still due, so a log may regroup the rest. A batch then has no size limit, and batches aren't evened out.
+- The N of `--spares` may have a `+`, leading zeros and any number of digits.
 - The first map sets the pictures, the coordinates and so which batch a segment falls in. Its marks have to be unambiguous too, even when it's the only map.
 - "Flipped" in the report means relative to the first map, whatever faces the maps state.
 - A later map is refused if it has a segment or a mark that the first one lacks, even a segment that's written as not seen.
@@ -27,3 +31,7 @@ None.
 - A count may have leading zeros, and any number of digits. A file that has lost all its rows is refused for its count.
 - A letter may mark only one segment in a map.
 - Only one fault is reported. Every file is read before any is lined up, so a misdrawn map is named ahead of an earlier one that doesn't fit.
+- A log's entry is spelled exactly as the report would spell it, so `(+1,0)`, `(01,0)` and `(-0,0)` are refused.
+- White space in a log is spaces, tabs, form feeds and CRs. A lone CR separates entries, but doesn't start a new line.
+- The log isn't opened until the maps are accepted, so a refused map is named ahead of a log that can't be read.
+- The map is saved before the report is printed. If the report then can't be written, the exit code is 2 and the saved map stays.
