@@ -1,6 +1,6 @@
 // Groups segments into batches that can be taken out together.
 
-part proofs/batches
+part spares, proofs/batches
 
 import ./hex { Hex, are_neighbors }
 

@@ -88,3 +88,55 @@ test "separate patches take as many batches as the hardest of them" (
   rng.shuffle(edit due)
   expect plan(Set.of(due)).size == (patches.map(patch => patch.shape.batches).max() else 0)
 }
+
+fn listed_with_spares(text: Str, spares: Spares) -> Text {
+  due = Set.of(drawing.parse(text).map.segments.map(segment => segment.at))
+  plan_with_spares(due, spares).map(batch => batch.keys().map(at => "{at}").join(" ")).join(" | ")
+}
+
+expect plan_with_spares(Set(), 1).is_empty()
+
+test "with spares, segments take turns by color, then by row, then from the left" {
+  expect listed_with_spares("  *   *   *   *\n*   *   *", 1)
+    == "(0,0) | (3,0) | (1,1) | (1,0) | (-1,1) | (2,0) | (0,1)"
+}
+
+test "a segment goes back to an earlier batch that still has room" {
+  expect listed_with_spares("*   *   *", 2) == "(0,0) (2,0) | (1,0)"
+}
+
+test "however many spares there are, the order decides, and not the fewest batches" {
+  expect listed_with_spares("*   *   *   *", each(2, 4, Int.max_value()))
+    == "(0,0) (3,0) | (1,0) | (2,0)"
+}
+
+type FewSpares = Int where 1 <= it <= 30
+
+fn any_due(edit rng: random.Rng) -> Set<Hex> {
+  var places = List.filled_by(81, i => Hex { q: i % 9 - 4, r: i / 9 - 4 })
+  rng.shuffle(edit places)
+  Set.of(places[..rng.below(82)])
+}
+
+test "a plan with spares is safe, and at most two batches longer than any other" (
+  spares: FewSpares,
+  seed: u64,
+) {
+  var rng = random.new(seed)
+  due = any_due(edit rng)
+  batches = plan_with_spares(due, spares)
+  expect batches.flat_map(batch => batch.keys()).size == due.size
+  expect due.all(at => batches.any(batch => batch.has(at)))
+  expect batches.all(batch => batch.all(a => not batch.any(b => touch(a, b))))
+  expect batches.all(batch => 1 <= batch.size <= spares)
+  expect batches.size <= due.size.ceil_div(spares) + 2
+}
+
+test "cleaning any of the batches leaves the others as they were" (spares: FewSpares, seed: u64) {
+  var rng = random.new(seed), left = List<Set<Hex>>()
+  for batch in plan_with_spares(any_due(edit rng), spares) {
+    if rng.chance(0.6) { left.push(batch) }
+  }
+
+  expect plan_with_spares(Set.of(left.flat_map(batch => batch.keys())), spares) == left
+}
