@@ -416,10 +416,10 @@ pub fn parse(text: [u8]) -> Drawing {
 fn column_of(at: Hex) -> Int { at.q * pitch + at.r * stagger }
 
 // Draws a map in the form that `parse` reads.
-pub fn draw(map: Honeycomb) -> Text { draw_with(map, segment => segment.condition.symbol) }
+pub fn draw(map: Honeycomb) -> Text { draw_numbered(map, Map()) }
 
-// Draws a map with the caller's choice of ASCII symbol for each segment.
-pub fn draw_with(map: Honeycomb, symbol_of: fn(Segment) -> u8) -> Text {
+// Draws a map with numbers in place of some segments' symbols.
+pub fn draw_numbered(map: Honeycomb, numbers: Map<Hex, Int>) -> Text {
   segments = map.segments.sorted_by(segment => (segment.at.r, segment.at.q))
   left_edge = segments.map(segment => column_of(segment.at)).min() else return ""
   letters = Map.of(map.marks, mark => (mark.at, mark.letter))
@@ -434,7 +434,12 @@ pub fn draw_with(map: Honeycomb, symbol_of: fn(Segment) -> u8) -> Text {
     }
 
     row.add(" ".repeat(column_of(segment.at) - left_edge - row.size))
-    row.push_char(Char(symbol_of(segment)))
+    match numbers.get(segment.at) {
+      none => row.push_char(Char(segment.condition.symbol))
+      some(number) if number < 100 => row.add_int(number)
+      some(_) => row.push('+')  // Three digits and a mark would run into the next segment.
+    }
+
     if letters.get(segment.at) is some(letter) { row.push_char(letter) }
   }
 

@@ -2,6 +2,7 @@ import cli
 import io
 import printf
 import system
+import ./batches { Spares }
 import ./drawing { Drawing }
 import ./hex { Orientation, Turns }
 import ./mirror { Refusal }
@@ -11,13 +12,30 @@ import ./report
 // The first map shows every segment and every reference mark.
 data Options {
   maps: Files,
-  flip: Bool,       // draw the honeycomb with left and right swapped, as from the other face
-  turn: Turns = 0,  // then turn it clockwise by N sixths of a circle
+  flip: Bool,             // draw the honeycomb with left and right swapped, as from the other face
+  turn: Turns = 0,        // then turn it clockwise by N sixths of a circle
+  spares: SparesOption?,  // put at most N segments in a batch
 }
 
-Options is cli.Cli { maps as "MAP", turn as "--turn N" }
+Options is cli.Cli { maps as "MAP", turn as "--turn N", spares as "--spares N" }
 
 type Files = List<cli.File> where it.size > 0
+
+type SparesOption { count: Spares }
+
+SparesOption is Shown, FromText {
+  misfit = "must be a whole number, 1 or more"
+
+  fn text(self) -> Text { "{@count}" }
+
+  fn read(text: Str) -> SparesOption? {
+    digits = text.trim_prefix("+")
+    if digits.is_empty() or not digits.bytes.all(digit => digit.is_digit()) { return none }
+
+    // No batch can reach the largest Int, so any larger number gives the same plan.
+    SparesOption { count: try Spares.of(digits.parse_digits(10) else Int.max_value()) }
+  }
+}
 
 type Failure = refused(LogLine) | io_failed(LogLine)
 
@@ -62,7 +80,7 @@ fn run(options: Options) {
   }
 
   view = Orientation { is_flipped: options.flip, turns: options.turn }
-  text = report.write(merged, maps, names, view)
+  text = report.write(merged, maps, names, options.spares?.count, view)
   io.with_stdout(add => add(text)) catch e {
     fail Failure.io_failed("the output is incomplete: {e}")
   }

@@ -3,7 +3,7 @@
 part faces, standpoints, proofs/faces, proofs/mirror, proofs/standpoints
 
 import ./alignment { Landmarks, Misfit, fits, is_only_fit, is_only_way, lands, lines_up }
-import ./batches { has_no_neighbors, is_safe_plan, times_removed }
+import ./batches { Spares, has_no_neighbors, is_safe_plan, times_removed }
 import ./hex { Hex, Orientation, Placement, Step, step }
 import ./honeycomb { Condition, Face, Honeycomb, Mark, Segment, uses_each_letter_once }
 
@@ -284,18 +284,26 @@ pub fn Mirror.places_that_are(self, wanted: Condition) -> Set<Hex> {
   places
 }
 
-pub fn Mirror.cleaning_batches(self) -> List<Set<Hex>> {
+// Without a number of spares, a batch may have any size.
+pub fn Mirror.cleaning_batches(self, spares: Spares?) -> List<Set<Hex>> {
   claim every at: Hex {
     times_removed(result, at) == if @conditions.get(at) == :dirty { 1 } else { 0 }
   }
 
   claim every batch in result { has_no_neighbors(batch) }
-  claim result.size <= 3
-  claim every other: List<Set<Hex>> {
-    if is_safe_plan(other, @places_that_are(:dirty)) { result.size <= other.size }
+  claim if spares is some(limit) {
+    every batch in result { batch.size <= limit }
   }
 
-  batches.plan(@places_that_are(:dirty))
+  claim if spares is none { result.size <= 3 }
+  claim every other: List<Set<Hex>> {
+    if spares is none and is_safe_plan(other, @places_that_are(:dirty)) {
+      result.size <= other.size
+    }
+  }
+
+  due = @places_that_are(:dirty)
+  if spares is some(limit) { batches.plan_with_spares(due, limit) } else { batches.plan(due) }
 }
 
 // Returns the segments that one of the merged maps shows as clean, though another shows them dirty.

@@ -4,7 +4,7 @@
 // x counts half segments to the right, and y counts rows down.
 pub data Spot { x: Int, y: Int }
 
-pub data Cell { at: Spot, symbol: Char, mark: Char? = none }
+pub data Cell { at: Spot, symbol: Char, mark: Char? = none, batch: Int? = none }
 
 pub data Side { is_flipped: Bool, turns: Int }
 
@@ -66,7 +66,8 @@ pub fn picture(cells: [Cell]) -> Text {
   var rows: List<Text> = List.filled(cells[cells.size - 1].at.y + 1, "")
   for cell in cells {
     edit row = rows[cell.at.y]
-    row = "{row.pad_end(cell.at.x * 2)}{cell.symbol}"
+    number = cell.batch.map(batch => if batch >= 100 { "+" } else { "{batch}" })
+    row = row.pad_end(cell.at.x * 2) + (number else "{cell.symbol}")
     if cell.mark is some(letter) { row.push_char(letter) }
   }
 
@@ -198,8 +199,24 @@ fn fewest_batches(due: [Spot]) -> Int {
   count
 }
 
-// The spec allows many plans. So this takes the one that a report lists, and expects it to be safe
-// and as short as any.
+// With spares there's just one right plan.
+pub fn Survey.plan_for(self, spares: Int) -> List<List<Spot>> {
+  due = spots_with(@cells, '*')
+  var plan = List<List<Spot>>()
+  for remainder in 0..3 {
+    for at in due.filter(each => ((each.x - 3 * each.y) / 2 - remainder) % 3 == 0) {
+      match plan.find_where(batch => batch.size < spares and not batch.any(b => at.touches(b))) {
+        some(i) => plan[i].push(at)
+        none => plan.push([at])
+      }
+    }
+  }
+
+  plan.map(batch => due.filter(at => batch.has(at)))
+}
+
+// Without spares the spec allows many plans. So this takes the one that a report lists, and expects
+// it to be safe and as short as any.
 pub fn Survey.plan_in(self, report: Str) -> List<List<Spot>> {
   due = spots_with(@cells, '*')
   lists = report.split_text("\nBatch ").list()[1..].map(list => list.words().list())
@@ -242,8 +259,7 @@ pub fn Survey.report(self, plan: [List<Spot>], view: Side) -> Text {
 
   numbered = @cells.map(cell => Cell {
     ..cell,
-    symbol: plan.find_where(batch => batch.has(cell.at)).map(i => "123".char_list()[i])
-      else cell.symbol,
+    batch: plan.find_where(batch => batch.has(cell.at)).map(i => i + 1),
   })
 
   text.add("Cleaning batches\n\n{picture(seen_from(numbered, view))}\n")

@@ -1,7 +1,7 @@
 // Words and draws the result for the crew.
 
 import ./alignment { lands }
-import ./batches { times_removed }
+import ./batches { Spares, times_removed }
 import ./drawing
 import ./hex { Hex, Orientation, Placement }
 import ./honeycomb { Honeycomb }
@@ -69,21 +69,21 @@ fn doubts_section(merged: Mirror, maps: [Honeycomb], names: [Text]) -> Text {
 }
 
 // Whether the picture numbers this segment as one of the batch at `index`.
-spec fn has_digit(digits: Map<Hex, u8>, at: Hex, view: Orientation, index: Int) -> Bool {
+spec fn has_number(numbers: Map<Hex, Int>, at: Hex, view: Orientation, index: Int) -> Bool {
   any to: Hex {
     lands(Placement { orientation: view }, at, to)
-      and digits.get(to) is some(digit)
-      and digit == '1' + index
+      and numbers.get(to) is some(number)
+      and number == index + 1
   }
 }
 
-// Returns the digit for each segment that's due, by its place in the picture.
-fn digits_for(plan: [Set<Hex>], view: Orientation) -> Map<Hex, u8> {
-  proved require plan.size <= 9 and every at: Hex { times_removed(plan, at) <= 1 }
+// Returns the number for each segment that's due, by its place in the picture.
+fn numbers_for(plan: [Set<Hex>], view: Orientation) -> Map<Hex, Int> {
+  proved require every at: Hex { times_removed(plan, at) <= 1 }
 
-  // A segment gets the digit of the batch that lists it, and nothing else gets a digit.
+  // A segment gets the number of the batch that lists it, and nothing else gets a number.
   claim every i, batch in plan {
-    every at in batch { has_digit(result, at, view, i) }
+    every at in batch { has_number(result, at, view, i) }
   }
 
   claim every to, _ in result {
@@ -92,10 +92,10 @@ fn digits_for(plan: [Set<Hex>], view: Orientation) -> Map<Hex, u8> {
     }
   }
 
-  var digits = Map<Hex, u8>()
+  var numbers = Map<Hex, Int>()
   for i, batch in plan {
     invariant every j in 0..i {
-      every at in plan[j] { has_digit(digits, at, view, j) }
+      every at in plan[j] { has_number(numbers, at, view, j) }
     }
 
     prove every j in 0..i {
@@ -104,48 +104,50 @@ fn digits_for(plan: [Set<Hex>], view: Orientation) -> Map<Hex, u8> {
 
     for at in batch {
       invariant every j in 0..i {
-        every done in plan[j] { has_digit(digits, done, view, j) }
+        every done in plan[j] { has_number(numbers, done, view, j) }
       }
 
-      invariant every done in batch { _rest.has(done) or has_digit(digits, done, view, i) }
+      invariant every done in batch { _rest.has(done) or has_number(numbers, done, view, i) }
 
       to = view.apply(at)
       prove every other: Hex {
         lands(Placement { orientation: view }, other, to) == (other == at)
       }
 
-      digits[to] = u8('1') + u8(i)
+      numbers[to] = i + 1
     }
   }
 
-  digits
+  numbers
 }
 
-fn batches_section(merged: Mirror, view: Orientation) -> Text {
-  plan = merged.cleaning_batches()
+fn batches_section(merged: Mirror, spares: Spares?, view: Orientation) -> Text {
+  plan = merged.cleaning_batches(spares)
   if plan.is_empty() { return "No segment is due for cleaning.\n" }
 
   var listings = ""
   for i, batch in plan { listings.add(listing("Batch {i + 1}", batch)) }
 
-  digits = digits_for(plan, view)
-  picture = drawing.draw_with(merged.honeycomb().oriented(view), segment => {
-    digits.get(segment.at) else segment.condition.symbol
-  })
-
+  picture = drawing.draw_numbered(merged.honeycomb().oriented(view), numbers_for(plan, view))
   "Cleaning batches\n\n{picture}\n{listings}"
 }
 
 // `maps` are the maps that were merged, and `names` their names. `view` changes the pictures, but
 // not the coordinates.
-pub fn write(merged: Mirror, maps: [Honeycomb], names: [Text], view: Orientation) -> Text {
+pub fn write(
+  merged: Mirror,
+  maps: [Honeycomb],
+  names: [Text],
+  spares: Spares?,
+  view: Orientation,
+) -> Text {
   require maps.size == merged.placements.size and names.size == maps.size
 
   sections = [
     maps_section(merged, names),
     honeycomb_section(merged, view),
     doubts_section(merged, maps, names),
-    batches_section(merged, view),
+    batches_section(merged, spares, view),
   ]
 
   sections.filter(section => not section.is_empty()).join("\n")

@@ -84,13 +84,13 @@ fn any_sheets(edit rng: Rng) -> List<Sheet> {
   sheets
 }
 
-fn run_on(sheets: [Sheet], view: Side) -> CommandResult {
+fn run_on(sheets: [Sheet], view: Side, options: Str = "") -> CommandResult {
   for sheet in sheets {
     write_file(sheet.name, sheet.headers() + model.picture(sheet.cells))
   }
 
   flip = if view.is_flipped { "--flip" } else { "" }
-  run_command("{sheets.map(sheet => sheet.name).join(" ")} {flip} --turn {view.turns}")
+  run_command("{sheets.map(sheet => sheet.name).join(" ")} {flip} --turn {view.turns} {options}")
 }
 
 // Returns what the program printed.
@@ -155,5 +155,18 @@ test "the drawn surveys reach each kind of report and refusal" with scenarios {
     ] {
       expect printed.any(text => text.contains(words))
     }
+  })
+}
+
+test "with spares, a drawn survey gets the model's batches" (seed: u64) with scenarios {
+  set_time_limit(120s)
+  var rng = random.new(seed)
+  sheets = any_sheets(edit rng)
+  view = any_side(edit rng)
+  spares = [1, 2, 3, 4, 7, 15, 100][rng.below(7)]
+  survey = model.survey(sheets) catch _ { return }
+  scenarios.run(main.main, autostart: false, () => {
+    expect run_on(sheets, view, "--spares {spares}")
+      == CommandResult { stdout: survey.report(survey.plan_for(spares), view) }
   })
 }
