@@ -293,6 +293,20 @@ fn runs_on(comment: [u8]) -> Bool {
   other_line_breaks.any(line_break => comment.trim_end().contains(line_break))
 }
 
+pub fn without_byte_order_mark(text: [u8]) -> [u8] { text.strip_prefix(byte_order_mark) else text }
+
+// Fails if a comment doesn't have the line to itself.
+pub fn without_comment(whole_line: [u8], line: Int) -> [u8] {
+  (drawn, comment) = whole_line.cut('#')
+  if comment is some(words) {
+    position = Position { line, column: drawn.utf8_lossy().char_count() + 1 }
+    if runs_on(words) { fail ReadError.misdrawn(position, :run_on_comment) }
+    if not drawn.trim_end().is_empty() { fail ReadError.misdrawn(position, :trailing_comment) }
+  }
+
+  drawn
+}
+
 // Takes bytes, so that a comment may be in any encoding.
 pub fn parse(text: [u8]) -> Drawing {
   // No segment is skipped, misplaced or misread.
@@ -343,8 +357,8 @@ pub fn parse(text: [u8]) -> Drawing {
   }
 
   var reader = Reader {}, line = 0, last_row: Int? = none
-  spec lines = (text.strip_prefix(byte_order_mark) else text).parts('\n')
-  for whole_line in (text.strip_prefix(byte_order_mark) else text).split('\n') {
+  spec lines = without_byte_order_mark(text).parts('\n')
+  for whole_line in without_byte_order_mark(text).split('\n') {
     invariant line >= 0 and line + _rest.remaining().size == lines.size
     invariant every i in 0..line {
       is_row_read(rows_of(text)[i], i + 1, reader.map.segments, reader.start)
@@ -377,14 +391,7 @@ pub fn parse(text: [u8]) -> Drawing {
 
     prove whole_line == lines[line]
     line += 1
-    (drawn, comment) = whole_line.cut('#')
-    if comment is some(words) {
-      position = Position { line, column: drawn.utf8_lossy().char_count() + 1 }
-      if runs_on(words) { fail ReadError.misdrawn(position, :run_on_comment) }
-      if not drawn.trim_end().is_empty() { fail ReadError.misdrawn(position, :trailing_comment) }
-    }
-
-    row = drawn.trim_end()
+    row = without_comment(whole_line, line).trim_end()
     prove row == rows_of(text)[line - 1].trim_end()
     prove count_segments(row) == count_segments(rows_of(text)[line - 1]) by {
       trimming_keeps_count(rows_of(text)[line - 1])
