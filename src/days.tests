@@ -114,3 +114,108 @@ test "a batch's number moves no other segment, and is a + from 100 on" with scen
     expect report.ends_with("Batch 102: 1 segment\n  (101,0)\n")
   })
 }
+
+fn failure(exit_code: u8, message: Str) -> CommandResult {
+  CommandResult { exit_code, stderr: "honeycomb: {message}\n" }
+}
+
+test "a logged segment is clean, and is listed ahead of those that weren't seen" with scenarios {
+  expected = """
+    Maps
+      m.txt: as drawn
+
+    Honeycomb, as drawn: 1 clean (.), 12 dirty (*), 1 not seen (?)
+
+      *A  .   *B
+    *   *   *   *
+      *   ?   *
+    *   *C  *   *
+
+    Cleaned since the maps were made: 1 segment
+      (1,0)
+    Not seen in any map: 1 segment
+      (0,2)
+
+    Cleaning batches
+
+      1A  .   9B
+    5   10  2   6
+      3   ?   11
+    7   12C 4   8
+
+    Batch 1: 1 segment
+      (0,0)
+    Batch 2: 1 segment
+      (1,1)
+    Batch 3: 1 segment
+      (-1,2)
+    Batch 4: 1 segment
+      (0,3)
+    Batch 5: 1 segment
+      (-1,1)
+    Batch 6: 1 segment
+      (2,1)
+    Batch 7: 1 segment
+      (-2,3)
+    Batch 8: 1 segment
+      (1,3)
+    Batch 9: 1 segment
+      (2,0)
+    Batch 10: 1 segment
+      (0,1)
+    Batch 11: 1 segment
+      (1,2)
+    Batch 12: 1 segment
+      (-1,3)
+
+    """
+  with_tool(() => {
+    write_file("m.txt", "  *A  *   *B\n*   *   *   *\n  *   ?   *\n*   *C  *   *\n")
+    write_file("log.txt", "(1,0)")
+    expect run_command("--spares 1 --cleaned log.txt m.txt") == CommandResult { stdout: expected }
+  })
+}
+
+test "an empty log changes nothing, and a full one leaves nothing due" with scenarios {
+  with_tool(() => {
+    write_file("log.txt", "")
+    expect run_command("--cleaned log.txt front.txt rear.txt") == run_command("front.txt rear.txt")
+    write_file("log.txt", "(-1,1) (1,0)")
+    expect run_command("--cleaned log.txt small.txt").stdout.ends_with(
+      "were made: 2 segments\n  (1,0) (-1,1)\n"
+        + "Not seen in any map: 1 segment\n  (1,1)\n\nNo segment is due for cleaning.\n"
+    )
+  })
+}
+
+test "a log is refused at the line of its first fault" with scenarios {
+  with_tool(() => {
+    for (log, message) in [
+      ("(1,0)\n(1,1)\n(9,9)\n", "line 2: (1,1) is not due for cleaning"),
+      ("(9,9) (1,1)\n", "line 1: the mirror has no segment at (9,9)"),
+      (
+        "# Monday\n(1,0)\n(-1, 1)\n",
+        "line 3: expected entries as the report prints them, such as (-1,2)",
+      ),
+    ] {
+      write_file("log.txt", log)
+      expect run_command("--cleaned log.txt small.txt") == failure(1, "log.txt: {message}")
+    }
+  })
+}
+
+test "a log that can't be read exits with 2" with scenarios {
+  with_tool(() => {
+    expect run_command("--cleaned none small.txt") == failure(2, "none: no such file or folder")
+  })
+}
+
+test "a fault in the maps comes before any in the log" with scenarios {
+  with_tool(() => {
+    write_file("log.txt", "x")
+    write_file("bad", each("x", "*A"))
+    for log in ["log.txt", "none"] {
+      expect run_command("--cleaned {log} small.txt bad") == run_command("small.txt bad")
+    }
+  })
+}

@@ -3,9 +3,10 @@ import io
 import printf
 import system
 import ./batches { Spares }
+import ./cleaning_log
 import ./drawing { Drawing }
-import ./hex { Orientation, Turns }
-import ./mirror { Refusal }
+import ./hex { Hex, Orientation, Turns }
+import ./mirror { Mirror, Refusal }
 import ./report
 
 // Merges maps of a mirror's segments, and groups the dirty ones into cleaning batches.
@@ -15,9 +16,12 @@ data Options {
   flip: Bool,             // draw the honeycomb with left and right swapped, as from the other face
   turn: Turns = 0,        // then turn it clockwise by N sixths of a circle
   spares: SparesOption?,  // put at most N segments in a batch
+  cleaned: cli.File?,     // a file of the segments that were cleaned since the maps were made
 }
 
-Options is cli.Cli { maps as "MAP", turn as "--turn N", spares as "--spares N" }
+Options is cli.Cli {
+  maps as "MAP", turn as "--turn N", spares as "--spares N", cleaned as "--cleaned LOG"
+}
 
 type Files = List<cli.File> where it.size > 0
 
@@ -39,9 +43,20 @@ SparesOption is Shown, FromText {
 
 type Failure = refused(LogLine) | io_failed(LogLine)
 
+fn read_bytes(file: cli.File) -> List<u8> {
+  io.read(file.path()) catch e { fail Failure.io_failed("{file}: {e.reason}") }
+}
+
 fn read_map(file: cli.File) -> Drawing {
-  text = io.read(file.path()) catch e { fail Failure.io_failed("{file}: {e.reason}") }
+  text = read_bytes(file)
   drawing.parse(text) catch e {
+    fail Failure.refused("{file}: {system.unquoted_line("{e}")}")
+  }
+}
+
+fn read_log(file: cli.File, merged: Mirror) -> Set<Hex> {
+  text = read_bytes(file)
+  cleaning_log.parse(text, merged.conditions) catch e {
     fail Failure.refused("{file}: {system.unquoted_line("{e}")}")
   }
 }
@@ -74,13 +89,16 @@ fn run(options: Options) {
   drawings = options.maps.map(file => read_map(file))
   maps = drawings.map(each => each.map)
   names = options.maps.map(file => printf.replace_control_chars(file.text()))
-  merged = mirror.reconcile(maps) catch refusal {
+  var merged = mirror.reconcile(maps) catch refusal {
     reason = explain(refusal, drawings, names)
     fail Failure.refused("{options.maps[refusal.map_index]}: {system.unquoted_line(reason)}")
   }
 
+  cleaned = if options.cleaned is some(file) { read_log(file, merged) } else { Set<Hex>() }
+  merged.mark_clean(cleaned)
+
   view = Orientation { is_flipped: options.flip, turns: options.turn }
-  text = report.write(merged, maps, names, options.spares?.count, view)
+  text = report.write(merged, cleaned, maps, names, options.spares?.count, view)
   io.with_stdout(add => add(text)) catch e {
     fail Failure.io_failed("the output is incomplete: {e}")
   }

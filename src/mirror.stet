@@ -260,6 +260,10 @@ pub fn reconcile(maps: [Honeycomb]) -> Mirror {
   mirror
 }
 
+pub fn Mirror.mark_clean(edit self, cleaned: Set<Hex>) {
+  for at in cleaned { @conditions[at] = :clean }
+}
+
 pub fn Mirror.honeycomb(self) -> Honeycomb {
   claim result.segments.size == @conditions.size and result.marks.size == @landmarks.size
   claim every at, condition in @conditions { result.segments.has(Segment { at, condition }) }

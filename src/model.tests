@@ -35,7 +35,7 @@ fn Spot.touches(self, other: Spot) -> Bool {
   ((@x - other.x).abs(), (@y - other.y).abs()) is (2, 0) | (1, 1)
 }
 
-fn Spot.name(self) -> Text { "({(@x - @y) / 2},{@y})" }
+pub fn Spot.name(self) -> Text { "({(@x - @y) / 2},{@y})" }
 
 fn Side.words(self) -> Text {
   var steps = List<Text>()
@@ -152,7 +152,7 @@ fn checked_fit(sheet: Sheet, sheets: [Sheet], mirror: [Cell]) -> Fit {
 }
 
 // The merged cells, from the mark that's first in the alphabet, and what each sheet gave.
-pub type Survey { names: List<Text>, fits: List<Fit>, cells: List<Cell> }
+pub type Survey { names: List<Text>, fits: List<Fit>, cells: List<Cell>, cleaned: List<Spot> = [] }
 
 pub fn survey(sheets: [Sheet]) -> Survey {
   for sheet in sheets {
@@ -182,6 +182,16 @@ fn spots_with(cells: [Cell], symbol: Char) -> List<Spot> {
   cells.filter(cell => cell.symbol == symbol).map(cell => cell.at)
 }
 
+pub fn Survey.due(self) -> List<Spot> { spots_with(@cells, '*') }
+
+pub fn Survey.after_cleaning(self, log: [Spot]) -> Survey {
+  Survey {
+    ..self,
+    cells: @cells.map(cell => if log.has(cell.at) { Cell { ..cell, symbol: '.' } } else { cell }),
+    cleaned: @due().filter(at => log.has(at)),
+  }
+}
+
 // Two batches are enough unless some ring has an odd length, and then two of its neighbors are
 // equally far from any segment of their patch.
 fn fewest_batches(due: [Spot]) -> Int {
@@ -201,7 +211,7 @@ fn fewest_batches(due: [Spot]) -> Int {
 
 // With spares there's just one right plan.
 pub fn Survey.plan_for(self, spares: Int) -> List<List<Spot>> {
-  due = spots_with(@cells, '*')
+  due = @due()
   var plan = List<List<Spot>>()
   for remainder in 0..3 {
     for at in due.filter(each => ((each.x - 3 * each.y) / 2 - remainder) % 3 == 0) {
@@ -218,7 +228,7 @@ pub fn Survey.plan_for(self, spares: Int) -> List<List<Spot>> {
 // Without spares the spec allows many plans. So this takes the one that a report lists, and expects
 // it to be safe and as short as any.
 pub fn Survey.plan_in(self, report: Str) -> List<List<Spot>> {
-  due = spots_with(@cells, '*')
+  due = @due()
   lists = report.split_text("\nBatch ").list()[1..].map(list => list.words().list())
   plan = lists.map(words => due.filter(at => words.has(at.name())))
   expect due.all(at => plan.count(batch => batch.has(at)) == 1)
@@ -239,22 +249,22 @@ fn listing(heading: Str, spots: [Spot]) -> Text {
 
 // Returns all that the program should print, if it chose this plan.
 pub fn Survey.report(self, plan: [List<Spot>], view: Side) -> Text {
-  due = spots_with(@cells, '*')
+  due = @due()
   unseen = spots_with(@cells, '?')
-  var text = "Maps\n", doubts = ""
+  var text = "Maps\n", lists = listing("Cleaned since the maps were made", @cleaned)
   for i, fit in @fits {
     text.add("  {@names[i]}: {fit.side.words()}\n")
     clean = spots_with(fit.cells, '.')
     overruled = due.filter(at => clean.has(at))
-    doubts.add(listing("Clean in {@names[i]}, but dirty in another map", overruled))
+    lists.add(listing("Clean in {@names[i]}, but dirty in another map", overruled))
   }
 
   text.add("\nHoneycomb, {view.words()}: {spots_with(@cells, '.').size} clean (.), ")
   text.add("{due.size} dirty (*), {unseen.size} not seen (?)\n\n")
   text.add("{picture(seen_from(@cells, view))}\n")
 
-  doubts.add(listing("Not seen in any map", unseen))
-  if not doubts.is_empty() { text.add("{doubts}\n") }
+  lists.add(listing("Not seen in any map", unseen))
+  if not lists.is_empty() { text.add("{lists}\n") }
   if due.is_empty() { return text + "No segment is due for cleaning.\n" }
 
   numbered = @cells.map(cell => Cell {

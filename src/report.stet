@@ -53,9 +53,13 @@ fn honeycomb_section(merged: Mirror, view: Orientation) -> Text {
     + drawing.draw(whole.oriented(view))
 }
 
-// Lists what the crew may want to look at again. It's empty if there's nothing.
-fn doubts_section(merged: Mirror, maps: [Honeycomb], names: [Text]) -> Text {
+// Lists what was cleaned, and what the crew may want to look at again. It may be empty.
+fn lists_section(merged: Mirror, cleaned: Set<Hex>, maps: [Honeycomb], names: [Text]) -> Text {
   var text = ""
+  if not cleaned.is_empty() {
+    text.add(listing("Cleaned since the maps were made", cleaned))
+  }
+
   for i, map in maps {
     overruled = merged.overruled(map, merged.placements[i])
     if not overruled.is_empty() {
@@ -132,10 +136,11 @@ fn batches_section(merged: Mirror, spares: Spares?, view: Orientation) -> Text {
   "Cleaning batches\n\n{picture}\n{listings}"
 }
 
-// `maps` are the maps that were merged, and `names` their names. `view` changes the pictures, but
-// not the coordinates.
+// `merged` already has the `cleaned` segments as clean. `maps` are the maps that were merged, and
+// `names` their names. `view` changes the pictures, but not the coordinates.
 pub fn write(
   merged: Mirror,
+  cleaned: Set<Hex>,
   maps: [Honeycomb],
   names: [Text],
   spares: Spares?,
@@ -146,7 +151,7 @@ pub fn write(
   sections = [
     maps_section(merged, names),
     honeycomb_section(merged, view),
-    doubts_section(merged, maps, names),
+    lists_section(merged, cleaned, maps, names),
     batches_section(merged, spares, view),
   ]
 

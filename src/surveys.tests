@@ -170,3 +170,34 @@ test "with spares, a drawn survey gets the model's batches" (seed: u64) with sce
       == CommandResult { stdout: survey.report(survey.plan_for(spares), view) }
   })
 }
+
+// Writes a log in any order, with some entries twice.
+fn write_log(edit rng: Rng, cleaned: [Spot]) {
+  var entries = cleaned.flat_map(at => List.filled(rng.between(1, 2), at.name()))
+  rng.shuffle(edit entries)
+  spaces = [" ", "\t", "\n", "\r\n", "\n\n# (0,0)\n  "]
+  write_file("log", entries.map(entry => entry + spaces[rng.below(spaces.size)]).join(""))
+}
+
+test "after a log, a drawn survey gets the model's report" (seed: u64) with scenarios {
+  set_time_limit(120s)
+  var rng = random.new(seed)
+  sheets = any_sheets(edit rng)
+  view = any_side(edit rng)
+  spares = if rng.chance(0.5) { rng.between(1, 8) } else { none }
+  spares_option = spares.map(count => "--spares {count}") else ""
+  before = model.survey(sheets) catch _ { return }
+  cleaned = before.due().filter(_ => rng.chance(0.3))
+  survey = before.after_cleaning(cleaned)
+  scenarios.run(main.main, autostart: false, () => {
+    write_log(edit rng, cleaned)
+    result = run_on(sheets, view, "{spares_option} --cleaned log")
+    plan = if spares is some(count) {
+      survey.plan_for(count)
+    } else {
+      survey.plan_in(result.stdout)
+    }
+
+    expect result == CommandResult { stdout: survey.report(plan, view) }
+  })
+}
