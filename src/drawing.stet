@@ -422,6 +422,12 @@ pub fn parse(text: [u8]) -> Drawing {
 // Returns how many columns to the right of the origin a segment is drawn.
 fn column_of(at: Hex) -> Int { at.q * pitch + at.r * stagger }
 
+// Returns a whole map file: the face if it's known, the count and the rows.
+pub fn write(map: Honeycomb) -> Text {
+  face_line = if map.face is some(face) { "face: {face.name}\n" } else { "" }
+  "{face_line}segments: {map.segments.size}\n{draw(map)}"
+}
+
 // Draws a map in the form that `parse` reads.
 pub fn draw(map: Honeycomb) -> Text { draw_numbered(map, Map()) }
 

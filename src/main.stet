@@ -6,6 +6,7 @@ import ./batches { Spares }
 import ./cleaning_log
 import ./drawing { Drawing }
 import ./hex { Hex, Orientation, Turns }
+import ./honeycomb { Honeycomb }
 import ./mirror { Mirror, Refusal }
 import ./report
 
@@ -17,10 +18,15 @@ data Options {
   turn: Turns = 0,        // then turn it clockwise by N sixths of a circle
   spares: SparesOption?,  // put at most N segments in a batch
   cleaned: cli.File?,     // a file of the segments that were cleaned since the maps were made
+  save: cli.File?,        // also write the updated honeycomb to a new file, as a map
 }
 
 Options is cli.Cli {
-  maps as "MAP", turn as "--turn N", spares as "--spares N", cleaned as "--cleaned LOG"
+  maps as "MAP",
+  turn as "--turn N",
+  spares as "--spares N",
+  cleaned as "--cleaned LOG",
+  save as "--save FILE"
 }
 
 type Files = List<cli.File> where it.size > 0
@@ -61,6 +67,12 @@ fn read_log(file: cli.File, merged: Mirror) -> Set<Hex> {
   }
 }
 
+fn save_map(file: cli.File, map: Honeycomb) {
+  io.save_new(file.path(), drawing.write(map)) catch e {
+    fail Failure.io_failed("{file}: {e.reason}")
+  }
+}
+
 fn explain(refusal: Refusal, drawings: [Drawing], names: [Text]) -> Text {
   refused = drawings[refusal.map_index]
   match refusal.reason {
@@ -96,6 +108,10 @@ fn run(options: Options) {
 
   cleaned = if options.cleaned is some(file) { read_log(file, merged) } else { Set<Hex>() }
   merged.mark_clean(cleaned)
+
+  if options.save is some(file) {
+    save_map(file, Honeycomb { ..merged.honeycomb(), face: merged.face(maps) })
+  }
 
   view = Orientation { is_flipped: options.flip, turns: options.turn }
   text = report.write(merged, cleaned, maps, names, options.spares?.count, view)

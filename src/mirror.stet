@@ -277,6 +277,17 @@ pub fn Mirror.honeycomb(self) -> Honeycomb {
   }
 }
 
+// Returns the face that the first of the merged maps shows, if any of them states its own.
+pub fn Mirror.face(self, maps: [Honeycomb]) -> Face? {
+  require maps.size == @placements.size
+
+  for i, map in maps {
+    if map.face is some(face) { return face.oriented(@placements[i].orientation) }
+  }
+
+  none
+}
+
 pub fn Mirror.places_that_are(self, wanted: Condition) -> Set<Hex> {
   claim every at: Hex { result.has(at) == (@conditions.get(at) == wanted) }
 

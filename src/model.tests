@@ -237,6 +237,15 @@ pub fn Survey.plan_in(self, report: Str) -> List<List<Spot>> {
   plan
 }
 
+// Returns the file that --save should write, if these were the survey's sheets.
+pub fn Survey.saved(self, sheets: [Sheet]) -> Text {
+  says_rear = sheets
+    .find_last_where(sheet => sheet.says_rear is not none)
+    .map(i => sheets[i].says_rear != @fits[i].side.is_flipped)
+  cells = seen_from(@cells, Side { is_flipped: false, turns: 0 })
+  Sheet { name: "", cells, says_rear, count: cells.size }.headers() + picture(cells)
+}
+
 fn listing(heading: Str, spots: [Spot]) -> Text {
   if spots.is_empty() { return "" }
   var text = "{heading}: {spots.size} segment{if spots.size == 1 { "" } else { "s" }}"

@@ -1,7 +1,7 @@
 // Whole runs on drawn mirrors, with every byte of the output compared with the model's.
 
 import random { Rng }
-import server/scenarios { CommandResult, run_command, write_file }
+import server/scenarios { CommandResult, read_file, run_command, write_file }
 import ./main
 import ./model { Cell, Sheet, Side, Spot }
 
@@ -84,13 +84,16 @@ fn any_sheets(edit rng: Rng) -> List<Sheet> {
   sheets
 }
 
+fn view_options(view: Side) -> Text {
+  "{if view.is_flipped { "--flip" } else { "" }} --turn {view.turns}"
+}
+
 fn run_on(sheets: [Sheet], view: Side, options: Str = "") -> CommandResult {
   for sheet in sheets {
     write_file(sheet.name, sheet.headers() + model.picture(sheet.cells))
   }
 
-  flip = if view.is_flipped { "--flip" } else { "" }
-  run_command("{sheets.map(sheet => sheet.name).join(" ")} {flip} --turn {view.turns} {options}")
+  run_command("{sheets.map(sheet => sheet.name).join(" ")} {view_options(view)} {options}")
 }
 
 // Returns what the program printed.
@@ -179,7 +182,8 @@ fn write_log(edit rng: Rng, cleaned: [Spot]) {
   write_file("log", entries.map(entry => entry + spaces[rng.below(spaces.size)]).join(""))
 }
 
-test "after a log, a drawn survey gets the model's report" (seed: u64) with scenarios {
+test "after a log, a drawn survey gets the model's report and saved map" (seed: u64)
+    with scenarios {
   set_time_limit(120s)
   var rng = random.new(seed)
   sheets = any_sheets(edit rng)
@@ -191,7 +195,7 @@ test "after a log, a drawn survey gets the model's report" (seed: u64) with scen
   survey = before.after_cleaning(cleaned)
   scenarios.run(main.main, autostart: false, () => {
     write_log(edit rng, cleaned)
-    result = run_on(sheets, view, "{spares_option} --cleaned log")
+    result = run_on(sheets, view, "{spares_option} --cleaned log --save next")
     plan = if spares is some(count) {
       survey.plan_for(count)
     } else {
@@ -199,5 +203,13 @@ test "after a log, a drawn survey gets the model's report" (seed: u64) with scen
     }
 
     expect result == CommandResult { stdout: survey.report(plan, view) }
+    expect read_file("next") == survey.saved(sheets)
+
+    // Read alone, it gives the same honeycomb, coordinates and batches.
+    again = run_command("next {spares_option} {view_options(view)}").stdout
+    expect again.split_text("\n\n").list()[1..3] == result.stdout.split_text("\n\n").list()[1..3]
+    for heading in ["Not seen in any map", "Cleaning batches"] {
+      expect again.cut_text(heading).1 == result.stdout.cut_text(heading).1
+    }
   })
 }
