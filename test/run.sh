@@ -58,3 +58,32 @@ Batch 2: 249,697 segments" ]
   drawing { drawn[1] += gsub(/1/, ""); drawn[2] += gsub(/2/, "") }
   batch { listed[batch] += NF }
   END { print drawn[1], listed[1], drawn[2], listed[2] }' out)" = "250274 250274 249697 249697" ]
+
+# However few or many the spares, a million due segments are each listed once, within the limit.
+for spares in 1 4 1000 1000000; do
+  "$PROGRAM" front rear --spares "$spares" > out
+  awk -v spares="$spares" '/^Batch/ { batches++; size = 0; next }
+    batches { listed += NF; size += NF; if (size > spares) too_large = 1 }
+    END { exit too_large || listed != 1000519 || batches >= 1000519 / spares + 3 }' out
+done
+
+# Logging the first of those three batches leaves the other two, as does the map that's then saved.
+sed -n '/^Batch 1:/,/^Batch 2:/p' out | grep -v '^Batch' > log
+sed -n '/^Batch 2:/,$p' out | sed 's/^Batch 2/Batch 1/; s/^Batch 3/Batch 2/' > left
+"$PROGRAM" front rear --spares 1000000 --cleaned log --save next > out
+grep -qx 'Cleaned since the maps were made: 333,505 segments' out
+sed -n '/^Batch 1:/,$p' out | cmp - left
+[ "$(head -n 2 next)" = "face: front
+segments: 1000519" ]
+"$PROGRAM" next --spares 1000000 | sed -n '/^Batch 1:/,$p' | cmp - left
+
+# Saving doesn't follow a link, write to a device or make a folder.
+ln -s nowhere link
+for name in link /dev/null nowhere/next; do
+  code=0
+  "$PROGRAM" front --save "$name" > out 2> err || code=$?
+  [ "$code" = 2 ]
+  [ ! -s out ]
+  [ ! -e nowhere ]
+  grep -q "^honeycomb: $name: " err
+done
