@@ -4,25 +4,73 @@ part of batches
 
 pub type Spares = Int where it >= 1
 
-fn in_turn(due: Set<Hex>) -> List<Hex> { due.keys().sorted_by(at => (color_of(at), at.r, at.q)) }
+spec fn comes_before(a: Hex, b: Hex) -> Bool {
+  a_remainder = (a.q - a.r).floor_mod(3)
+  b_remainder = (b.q - b.r).floor_mod(3)
+  if a_remainder != b_remainder { return a_remainder < b_remainder }
+  if a.r != b.r { a.r < b.r } else { a.q < b.q }
+}
+
+// Whether a batch was already full, or held a neighbor, when this segment's turn came.
+spec fn turns_away(batch: Set<Hex>, at: Hex, spares: Int) -> Bool {
+  (batch.size == spares and every other in batch { comes_before(other, at) })
+    or any other in batch { comes_before(other, at) and are_neighbors(at, other) }
+}
+
+// Whether each batch is within the limit, and no segment could have joined an earlier one.
+pub spec fn is_filled_in_turn(batches: [Set<Hex>], spares: Int) -> Bool {
+  (every batch in batches { 1 <= batch.size <= spares }) and every j, batch in batches {
+    every at in batch {
+      every i in 0..j { turns_away(batches[i], at, spares) }
+    }
+  }
+}
+
+fn in_turn(due: Set<Hex>) -> List<Hex> {
+  claim every at: Hex { result.has(at) == due.has(at) }
+  claim every j in 0..result.size {
+    every i in 0..j { comes_before(result[i], result[j]) }
+  }
+
+  due.keys().sorted_by(at => (color_of(at), at.r, at.q))
+}
 
 fn can_join(batch: Set<Hex>, at: Hex, spares: Spares) -> Bool {
+  claim result == is_open_to(batch, at, spares)
+
   batch.size < spares and not at.neighbors().any(next => batch.has(next))
 }
 
 // Each segment in turn joins the earliest batch that it can, or else starts a new one.
 pub fn plan_with_spares(due: Set<Hex>, spares: Spares) -> List<Set<Hex>> {
+  claim is_safe_plan(result, due)
+  claim is_filled_in_turn(result, spares)
+
+  queue = in_turn(due)
   var batches = List<Set<Hex>>(), first_with_room = 0
-  for at in in_turn(due) {
+  for turn, at in queue {
+    invariant is_plan_so_far(batches, queue[..turn], spares)
+    invariant 0 <= first_with_room <= batches.size
+    invariant every i in 0..first_with_room { batches[i].size == spares }
+
     // This search is short. Only its own neighbors get past a batch that has room, and they can't
     // make up more than a few batches.
     var index = first_with_room
-    while index < batches.size and not can_join(batches[index], at, spares) { index += 1 }
+    while index < batches.size and not can_join(batches[index], at, spares) {
+      invariant first_with_room <= index <= batches.size
+      invariant every i in 0..index { not is_open_to(batches[i], at, spares) }
 
+      index += 1
+    }
+
+    spec before = batches
     if index == batches.size { batches.push(Set()) }
     batches[index].add(at)
+    proof joining_keeps_plan(before, batches, queue, turn, index, spares)
 
     while first_with_room < batches.size and batches[first_with_room].size == spares {
+      invariant every i in 0..first_with_room { batches[i].size == spares }
+
       first_with_room += 1
     }
   }
