@@ -26,11 +26,14 @@ pub spec fn is_filled_in_turn(batches: [Set<Hex>], spares: Int) -> Bool {
   }
 }
 
-fn in_turn(due: Set<Hex>) -> List<Hex> {
-  claim every at: Hex { result.has(at) == due.has(at) }
-  claim every j in 0..result.size {
-    every i in 0..j { comes_before(result[i], result[j]) }
+spec fn is_queue_of(queue: [Hex], due: Set<Hex>) -> Bool {
+  (every at: Hex { queue.has(at) == due.has(at) }) and every j, at in queue {
+    every i in 0..j { comes_before(queue[i], at) }
   }
+}
+
+fn in_turn(due: Set<Hex>) -> List<Hex> {
+  claim is_queue_of(result, due)
 
   due.keys().sorted_by(at => (color_of(at), at.r, at.q))
 }
@@ -76,4 +79,27 @@ pub fn plan_with_spares(due: Set<Hex>, spares: Spares) -> List<Set<Hex>> {
   }
 
   batches
+}
+
+// Let `kept` be the indexes of the batches that haven't been cleaned, and `left` their segments.
+// Then the plan for what's left is just those batches, in the same order.
+pub proof fn other_batches_stay(due: Set<Hex>, spares: Spares, kept: List<Int>, left: Set<Hex>) {
+  spec whole = plan_with_spares(due, spares)
+
+  require are_rising_indexes(kept, whole.size)
+  require every at: Hex {
+    left.has(at) == any i in kept { whole[i].has(at) }
+  }
+
+  claim plan_with_spares(left, spares) == kept.map(i => whole[i])
+
+  spec others = kept.map(i => whole[i])
+  part_of_plan_is_plan(whole, due, spares, kept, others, left)
+  order_leaves_one_plan(plan_with_spares(left, spares), others, left, spares, queue_of(left))
+}
+
+pub spec fn are_rising_indexes(indexes: [Int], size: Int) -> Bool {
+  every j, index in indexes {
+    0 <= index < size and every i in 0..j { indexes[i] < index }
+  }
 }

@@ -1,4 +1,5 @@
-// Why a plan with spares is safe, and follows the order.
+// Why a plan with spares is safe and follows the order, and why no other plan does. Any choice of
+// its batches follows the order too, so it has to be the plan for their segments.
 
 part of batches
 
@@ -89,4 +90,176 @@ proof fn joining_keeps_plan(
   prove every other: Hex { are_neighbors(at, other) == are_neighbors(other, at) }
   prove has_no_neighbors(after[index])
   joining_keeps_order(before, after, at, index, spares)
+}
+
+spec fn are_apart(batches: [Set<Hex>], at: Hex) -> Bool {
+  every j, batch in batches {
+    every i in 0..j { not (batches[i].has(at) and batch.has(at)) }
+  }
+}
+
+proof fn once_means_apart(batches: [Set<Hex>], at: Hex) {
+  claim (times_removed(batches, at) <= 1) == are_apart(batches, at)
+
+  if batches.size > 0 { once_means_apart(batches[..batches.size - 1], at) }
+}
+
+proof fn part_of_plan_is_plan(
+  whole: [Set<Hex>],
+  due: Set<Hex>,
+  spares: Int,
+  kept: [Int],
+  others: [Set<Hex>],
+  left: Set<Hex>,
+) {
+  require is_safe_plan(whole, due), is_filled_in_turn(whole, spares)
+  require are_rising_indexes(kept, whole.size), identical(others, kept.map(i => whole[i]))
+  require every at: Hex {
+    left.has(at) == any i in kept { whole[i].has(at) }
+  }
+
+  claim is_safe_plan(others, left) and is_filled_in_turn(others, spares)
+
+  prove every at: Hex { times_removed(others, at) <= 1 } by {
+    once_means_apart(whole, at)
+    once_means_apart(others, at)
+  }
+
+  prove every at: Hex { (times_removed(others, at) > 0) == left.has(at) }
+}
+
+spec fn is_in_batch(batches: [Set<Hex>], index: Int, at: Hex) -> Bool {
+  0 <= index < batches.size and batches[index].has(at)
+}
+
+spec fn agree_on(one: [Set<Hex>], other: [Set<Hex>], at: Hex) -> Bool {
+  every index: Int { is_in_batch(one, index, at) == is_in_batch(other, index, at) }
+}
+
+// If two plans agree until a segment's turn, a batch that takes it in one can't refuse it in the
+// other.
+proof fn same_batch_is_open(one: Set<Hex>, other: Set<Hex>, at: Hex, spares: Int) {
+  require one.has(at), one.size <= spares, has_no_neighbors(one)
+  require every earlier in other {
+    if comes_before(earlier, at) { one.has(earlier) }
+  }
+
+  claim not turns_away(other, at, spares)
+
+  if every earlier in other { comes_before(earlier, at) } {
+    pigeonhole(other.keys(), each => each, one.keys())
+    prove one.keys().has(at)
+  }
+}
+
+proof fn order_decides_batch(
+  one: [Set<Hex>],
+  other: [Set<Hex>],
+  due: Set<Hex>,
+  spares: Int,
+  at: Hex,
+) {
+  require is_safe_plan(one, due), is_filled_in_turn(one, spares)
+  require is_safe_plan(other, due), is_filled_in_turn(other, spares)
+  require every earlier in due {
+    if comes_before(earlier, at) { agree_on(one, other, earlier) }
+  }
+
+  require due.has(at)
+  claim agree_on(one, other, at)
+
+  once_means_apart(one, at)
+  once_means_apart(other, at)
+  joins_no_later(one, other, due, spares, at)
+  joins_no_later(other, one, due, spares, at)
+  prove any batch in one { batch.has(at) }
+  prove any batch in other { batch.has(at) }
+}
+
+proof fn joins_no_later(one: [Set<Hex>], other: [Set<Hex>], due: Set<Hex>, spares: Int, at: Hex) {
+  require is_safe_plan(one, due), is_filled_in_turn(one, spares)
+  require is_safe_plan(other, due), is_filled_in_turn(other, spares)
+  require every earlier in due {
+    if comes_before(earlier, at) { agree_on(one, other, earlier) }
+  }
+
+  claim every i in 0..one.size {
+    every j in 0..other.size {
+      if one[i].has(at) and other[j].has(at) { j <= i }
+    }
+  } by {
+    if i < j {
+      prove every earlier in other[i] {
+        if comes_before(earlier, at) { one[i].has(earlier) }
+      } by {
+        prove times_removed(other, earlier) > 0
+        prove is_in_batch(other, i, earlier)
+        prove agree_on(one, other, earlier)
+      }
+
+      same_batch_is_open(one[i], other[i], at, spares)
+    }
+  }
+}
+
+// The queue that `in_turn` returns, in arithmetic that can't overflow.
+spec fn queue_of(due: Set<Hex>) -> [Hex] {
+  claim is_queue_of(result, due)
+
+  due.keys().sorted_by(at => ((at.q - at.r).floor_mod(3), at.r, at.q))
+}
+
+proof fn agree_until(
+  one: [Set<Hex>],
+  other: [Set<Hex>],
+  due: Set<Hex>,
+  spares: Int,
+  queue: [Hex],
+  turn: Int,
+) {
+  require is_safe_plan(one, due), is_filled_in_turn(one, spares)
+  require is_safe_plan(other, due), is_filled_in_turn(other, spares)
+  require is_queue_of(queue, due), 0 <= turn <= queue.size
+  claim every i in 0..turn { agree_on(one, other, queue[i]) }
+
+  if turn > 0 {
+    agree_until(one, other, due, spares, queue, turn - 1)
+    order_decides_batch(one, other, due, spares, queue[turn - 1])
+  }
+}
+
+proof fn order_leaves_one_plan(
+  one: [Set<Hex>],
+  other: [Set<Hex>],
+  due: Set<Hex>,
+  spares: Int,
+  queue: [Hex],
+) {
+  require is_safe_plan(one, due), is_filled_in_turn(one, spares)
+  require is_safe_plan(other, due), is_filled_in_turn(other, spares)
+  require is_queue_of(queue, due)
+  claim one == other
+
+  agree_until(one, other, due, spares, queue, queue.size)
+  prove every at: Hex { agree_on(one, other, at) } by {
+    prove due.has(at) or (times_removed(one, at) == 0 and times_removed(other, at) == 0)
+    cases queue.has(at)
+  }
+
+  prove every i, batch in one {
+    every at in batch { is_in_batch(other, i, at) }
+  } by {
+    prove agree_on(one, other, at)
+  }
+
+  prove every i, batch in other {
+    every at in batch { is_in_batch(one, i, at) }
+  } by {
+    prove agree_on(one, other, at)
+  }
+
+  prove if one.size > other.size { is_in_batch(one, other.size, one[other.size].keys()[0]) }
+  prove if other.size > one.size { is_in_batch(other, one.size, other[one.size].keys()[0]) }
+  prove one.size == other.size
+  prove every i, batch in one { batch == other[i] }
 }
