@@ -139,12 +139,12 @@ spec fn are_marks_read(row: [u8], line: Int, marks: [Mark], start: Position?) ->
   }
 }
 
-spec fn is_comment(line: [u8]) -> Bool {
+pub spec fn is_comment(line: [u8]) -> Bool {
   line.find('#') is some(first) and every i in 0..first { line[i].is_space() }
 }
 
 // Returns a text's lines. Those that are comments are left empty, and the others are whole.
-spec fn rows_of(text: [u8]) -> [[u8]] {
+pub spec fn rows_of(text: [u8]) -> [[u8]] {
   lines = (text.strip_prefix(byte_order_mark) else text).parts('\n')
   lines.map(line => if is_comment(line) { line[..0] } else { line })
 }
@@ -297,14 +297,20 @@ pub fn without_byte_order_mark(text: [u8]) -> [u8] { text.strip_prefix(byte_orde
 
 // Fails if a comment doesn't have the line to itself.
 pub fn without_comment(whole_line: [u8], line: Int) -> [u8] {
-  (drawn, comment) = whole_line.cut('#')
-  if comment is some(words) {
-    position = Position { line, column: drawn.utf8_lossy().char_count() + 1 }
-    if runs_on(words) { fail ReadError.misdrawn(position, :run_on_comment) }
-    if not drawn.trim_end().is_empty() { fail ReadError.misdrawn(position, :trailing_comment) }
+  claim if succeeds {
+    if is_comment(whole_line) {
+      result.is_empty()
+    } else {
+      result == whole_line and not result.has('#')
+    }
   }
 
-  drawn
+  (drawn, comment) = whole_line.cut('#')
+  words = comment else return whole_line
+  position = Position { line, column: drawn.utf8_lossy().char_count() + 1 }
+  if runs_on(words) { fail ReadError.misdrawn(position, :run_on_comment) }
+  if not drawn.trim_end().is_empty() { fail ReadError.misdrawn(position, :trailing_comment) }
+  whole_line[..0]
 }
 
 // Takes bytes, so that a comment may be in any encoding.

@@ -95,6 +95,9 @@ fn run(options: Options) {
 
   claim before mirror.reconcile(all) { all.size == options.maps.size }
 
+  // Nor one that leaves out its log.
+  claim before io.with_stdout(_) { options.cleaned is none or read_log returned _ }
+
   // Nothing reaches standard output by another way.
   claim never uses Stdout except [io.with_stdout]
 

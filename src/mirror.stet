@@ -261,6 +261,15 @@ pub fn reconcile(maps: [Honeycomb]) -> Mirror {
 }
 
 pub fn Mirror.mark_clean(edit self, cleaned: Set<Hex>) {
+  claim identical(self, Mirror { ..old self, conditions: @conditions })
+  claim every at: Hex {
+    if cleaned.has(at) {
+      @conditions.get(at) == :clean
+    } else {
+      @conditions.get(at) == (old @conditions).get(at)
+    }
+  }
+
   for at in cleaned { @conditions[at] = :clean }
 }
 
