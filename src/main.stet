@@ -98,6 +98,16 @@ fn run(options: Options) {
   // Nor one that leaves out its log.
   claim before io.with_stdout(_) { options.cleaned is none or read_log returned _ }
 
+  // The same goes for a saved map.
+  claim before io.save_new(_, _, _) {
+    read_map never failed
+      and mirror.reconcile returned _
+      and (options.cleaned is none or read_log returned _)
+  }
+
+  // A report shows that the map was saved, if that was asked for.
+  claim before io.with_stdout(_) { options.save is none or io.save_new returned _ }
+
   // Nothing reaches standard output by another way.
   claim never uses Stdout except [io.with_stdout]
 
@@ -126,6 +136,9 @@ fn run(options: Options) {
 fn main() -> u8 {
   // Besides what `run` prints, standard output only gets the help.
   claim never uses Stdout except [run, cli.read, cli.report]
+
+  // No file is ever replaced or removed.
+  claim never uses files except [io.read, io.save_new]
 
   options = cli.read<Options>("honeycomb") catch e { return cli.report(e) }
   run(options) catch failure {

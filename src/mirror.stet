@@ -289,6 +289,14 @@ pub fn Mirror.honeycomb(self) -> Honeycomb {
 // Returns the face that the first of the merged maps shows, if any of them states its own.
 pub fn Mirror.face(self, maps: [Honeycomb]) -> Face? {
   require maps.size == @placements.size
+  claim (result is none) == every map in maps { map.face is none }
+
+  // It's the face of each map that lies as the first does, and of none that had to be flipped.
+  claim if faces_agree(maps, @placements) {
+    every i, map in maps {
+      map.face is none or (result != map.face) == @placements[i].orientation.is_flipped
+    }
+  }
 
   for i, map in maps {
     if map.face is some(face) { return face.oriented(@placements[i].orientation) }
