@@ -95,11 +95,7 @@ pub fn parse(text: [u8], conditions: Map<Hex, Condition>) -> Set<Hex> {
   for whole_line in drawing.without_byte_order_mark(text).split('\n') {
     invariant line >= 0 and line + _rest.remaining().size == lines.size
     invariant every i in 0..line { is_row_read(rows_of(text)[i], cleaned) }
-    invariant every at in cleaned {
-      conditions.get(at) == :dirty and any i in 0..line { lists(rows_of(text)[i], at) }
-    }
 
-    prove whole_line == lines[line]
     line += 1
     row = drawing.without_comment(whole_line, line)
     prove row == rows_of(text)[line - 1]

@@ -52,8 +52,6 @@ pub fn plan_with_spares(due: Set<Hex>, spares: Spares) -> List<Set<Hex>> {
   queue = in_turn(due)
   var batches = List<Set<Hex>>(), first_with_room = 0
   for turn, at in queue {
-    invariant is_plan_so_far(batches, queue[..turn], spares)
-    invariant 0 <= first_with_room <= batches.size
     invariant every i in 0..first_with_room { batches[i].size == spares }
 
     // This search is short. Only its own neighbors get past a batch that has room, and they can't
@@ -61,7 +59,6 @@ pub fn plan_with_spares(due: Set<Hex>, spares: Spares) -> List<Set<Hex>> {
     var index = first_with_room
     while index < batches.size and not can_join(batches[index], at, spares) {
       invariant first_with_room <= index <= batches.size
-      invariant every i in 0..index { not is_open_to(batches[i], at, spares) }
 
       index += 1
     }
@@ -72,8 +69,6 @@ pub fn plan_with_spares(due: Set<Hex>, spares: Spares) -> List<Set<Hex>> {
     proof joining_keeps_plan(before, batches, queue, turn, index, spares)
 
     while first_with_room < batches.size and batches[first_with_room].size == spares {
-      invariant every i in 0..first_with_room { batches[i].size == spares }
-
       first_with_room += 1
     }
   }

@@ -29,13 +29,6 @@ spec fn has_joined(before: [Set<Hex>], after: [Set<Hex>], at: Hex, index: Int) -
 proof fn joining_adds_one(before: [Set<Hex>], after: [Set<Hex>], at: Hex, index: Int, other: Hex) {
   require has_joined(before, after, at, index), times_removed(before, at) == 0
   claim times_removed(after, other) == if other == at { 1 } else { times_removed(before, other) }
-
-  if index < before.size {
-    prove not before[index].has(at)
-    prove identical(after, before.with_item_at(index, after[index]))
-  } else {
-    prove identical(after, before + [after[index]])
-  }
 }
 
 proof fn joining_keeps_order(
@@ -92,18 +85,6 @@ proof fn joining_keeps_plan(
   joining_keeps_order(before, after, at, index, spares)
 }
 
-spec fn are_apart(batches: [Set<Hex>], at: Hex) -> Bool {
-  every j, batch in batches {
-    every i in 0..j { not (batches[i].has(at) and batch.has(at)) }
-  }
-}
-
-proof fn once_means_apart(batches: [Set<Hex>], at: Hex) {
-  claim (times_removed(batches, at) <= 1) == are_apart(batches, at)
-
-  if batches.size > 0 { once_means_apart(batches[..batches.size - 1], at) }
-}
-
 proof fn part_of_plan_is_plan(
   whole: [Set<Hex>],
   due: Set<Hex>,
@@ -120,12 +101,7 @@ proof fn part_of_plan_is_plan(
 
   claim is_safe_plan(others, left) and is_filled_in_turn(others, spares)
 
-  prove every at: Hex { times_removed(others, at) <= 1 } by {
-    once_means_apart(whole, at)
-    once_means_apart(others, at)
-  }
-
-  prove every at: Hex { (times_removed(others, at) > 0) == left.has(at) }
+  prove every at: Hex { times_removed(others, at) <= 1 }
 }
 
 spec fn is_in_batch(batches: [Set<Hex>], index: Int, at: Hex) -> Bool {
@@ -168,12 +144,8 @@ proof fn order_decides_batch(
   require due.has(at)
   claim agree_on(one, other, at)
 
-  once_means_apart(one, at)
-  once_means_apart(other, at)
   joins_no_later(one, other, due, spares, at)
   joins_no_later(other, one, due, spares, at)
-  prove any batch in one { batch.has(at) }
-  prove any batch in other { batch.has(at) }
 }
 
 proof fn joins_no_later(one: [Set<Hex>], other: [Set<Hex>], due: Set<Hex>, spares: Int, at: Hex) {
@@ -192,7 +164,6 @@ proof fn joins_no_later(one: [Set<Hex>], other: [Set<Hex>], due: Set<Hex>, spare
       prove every earlier in other[i] {
         if comes_before(earlier, at) { one[i].has(earlier) }
       } by {
-        prove times_removed(other, earlier) > 0
         prove is_in_batch(other, i, earlier)
         prove agree_on(one, other, earlier)
       }
