@@ -324,7 +324,7 @@ pub fn Mirror.cleaning_batches(self, spares: Spares?) -> List<Set<Hex>> {
 
   claim every batch in result { has_no_neighbors(batch) }
   claim if spares is some(limit) {
-    every batch in result { batch.size <= limit }
+    batches.is_filled_in_turn(result, limit) and every batch in result { batch.size <= limit }
   }
 
   claim if spares is none { result.size <= 3 }

@@ -52,6 +52,8 @@ pub fn plan_with_spares(due: Set<Hex>, spares: Spares) -> List<Set<Hex>> {
   queue = in_turn(due)
   var batches = List<Set<Hex>>(), first_with_room = 0
   for turn, at in queue {
+    // The batches are already the plan for the segments that have had their turn.
+    invariant is_plan_so_far(batches, queue[..turn], spares)
     invariant every i in 0..first_with_room { batches[i].size == spares }
 
     // This search is short. Only its own neighbors get past a batch that has room, and they can't
