@@ -53,8 +53,69 @@ last one counts.
 Coordinates `(q,r)` start at the mark that's first in the alphabet. In the first map, q counts steps to
 the right, and r counts steps down and to the right. The options don't change them.
 
-The exit code is 1 if a map is refused, and then nothing is printed but the reason. It's 2 for a wrong
-command line, a file that can't be read or output that can't be written.
+The exit code is 1 if a map or a log is refused, and then nothing is printed but the reason. It's 2 for a
+wrong command line, a file that can't be read or saved, or output that can't be written.
+
+## Working a day at a time
+
+Three options help with that, alone or together:
+
+- `--spares N` puts at most N segments in a batch. The due segments are ordered by the remainder of q − r
+  divided by 3, then by r, then by q. Each in turn joins the earliest batch that has room and holds none of
+  its neighbors, or else starts a new one. The picture shows batches from 100 on as `+`.
+- `--cleaned LOG` reads a file of the segments that were cleaned since the maps were made. They count as
+  clean, whatever the maps show. Write them as the report prints them, with white space between, and put
+  any comments on lines of their own. The log is refused if it holds anything else, or a segment that
+  isn't due.
+- `--save FILE` also writes the updated honeycomb as a map, with its count, and its face if any map states
+  one. It's drawn as the first map is, whatever `--flip` and `--turn` say. FILE mustn't exist yet.
+
+On Monday, a crew with two spares gets five batches:
+
+    tmp/honeycomb --spares 2 examples/front.txt examples/rear.txt
+
+It cleans the first two, and copies their lists into examples/monday.log:
+
+    # Monday: batches 1 and 2
+    (1,1) (-4,5)
+    (-3,5) (-1,5)
+
+That evening, it saves a map for the next day:
+
+    tmp/honeycomb --spares 2 --cleaned examples/monday.log --save tmp/tuesday.txt \
+      examples/front.txt examples/rear.txt
+
+The report lists those four as cleaned. The other three batches are as they were, but for their numbers:
+
+    Batch 1: 2 segments
+      (2,0) (0,5)
+    Batch 2: 2 segments
+      (0,1) (-2,2)
+    Batch 3: 1 segment
+      (0,4)
+
+On Tuesday, the saved map alone gives those batches. The crew cleans all three, and writes a new log:
+
+    tmp/honeycomb --spares 2 tmp/tuesday.txt
+    tmp/honeycomb --spares 2 --cleaned examples/tuesday.log tmp/tuesday.txt
+
+That report ends with:
+
+    Cleaned since the maps were made: 5 segments
+      (2,0) (0,1) (-2,2) (0,4) (0,5)
+
+    No segment is due for cleaning.
+
+A saved map takes the place of the maps and the log that it came from. If you'd rather keep the old maps,
+add each day's work to the one log, since a run reads only one.
+
+These options have limits:
+
+- `--spares` may take up to two batches more than the fewest, however large N is.
+- A log's coordinates belong to the first map that the plan was made from. Keep that map first, or one
+  that was saved from it. With another, the same entries may name other segments, and if those are due
+  too, nothing warns of it.
+- Without `--spares`, what's left after a log is planned afresh, so segments may change batches.
 
 ## Writing a map
 
@@ -127,18 +188,33 @@ Proved, for every run that finishes:
 - **Where a crew stood.** If maps are accepted, so are the same readings drawn from any other sides, above
   or below, and every segment gets the same condition. Only the coordinates change, with the first map.
 - **Batches.** Every dirty segment is in exactly one batch, with none of its neighbors, and no other
-  segment is in any. There are at most three batches, and no such plan has fewer.
+  segment is in any. Without spares, there are at most three batches, and no such plan has fewer.
+- **Spares.** No batch is empty or exceeds the spares, and each segment is in the earliest batch that could
+  take it in its turn. If any whole batches are no longer due, the plan for the rest is the other batches,
+  unchanged and in order.
+- **The log.** If a log is accepted, each word outside its comment lines names a segment that's due, and
+  just those segments are returned. Marking them clean changes no other segment.
 - **The report's parts.** The honeycomb that's made for drawing has just the merged segments and marks. The
   searches for "Clean in ..." and "Not seen in any map" find the right segments, and sorting a list loses
-  and repeats none. In any view, the digit that's worked out for a segment is its batch's number.
-- **No partial plan.** The report isn't printed unless every map was read and merged.
+  and repeats none. In any view, the number that's worked out for a segment is its batch's.
+- **No partial plan.** The report isn't printed unless every map was read and merged, any log was
+  accepted, and the map was saved if that was asked for.
+- **Saving.** Nothing is saved unless the maps and any log were accepted. Files are only written by the
+  library's call that saves under a free name. The face that's worked out for the saved map agrees with
+  every map that states one, and there's none just if no map does.
 
-The proofs stop before the report's text. These are only tested:
+The proofs stop before the text of the report and of the saved map. These are only tested:
 
 - Putting those parts together: turning and drawing the pictures, the lists, the counts, and the words and
   positions in a refusal. Whole runs on random mirrors of up to 91 segments are compared byte for byte
-  with a separate model (src/model.tests), in every view, with holes, partial maps and crews' slips. That
-  checks the picture's digits against the lists below it.
+  with a separate model (src/model.tests), in every view, with holes, partial maps, crews' slips, spares
+  and logs. That checks the picture's numbers against the lists below it.
+- What a saved map holds, and that reading it alone gives the same honeycomb, coordinates and batches.
+- That saving replaces nothing and leaves no part of a map, with a full or failing disk, a kill, a power
+  cut or another run that saves at the same time.
+- That a well written log is accepted, that an entry has to be spelled as in the report, and that a refusal
+  names the first fault.
+- That `--spares` takes at most two batches more than the fewest.
 - That a well drawn text is read and not refused, and that one which is misdrawn is refused with the
   right message. That includes a comment that would hide a row, and a line between rows that would shift
   them.
