@@ -1,7 +1,7 @@
 # Notes
 
 ## Open questions about the spec
-None.
+- What should happen when the urgent segments can't all be in batch 1, because some are neighbors or there are more than the spares? The ticket says to start batch 1 with them, but rule 5 forbids that, and is kept. For now they take their turns ahead of all the others, by the order and rule of `--spares`, so those that don't fit go to the earliest later batch that can take them. The list isn't refused, and the report adds no warning.
 
 ## Rules that must always hold
 1. Six turns of sixty degrees, or two identical flips, restore a map exactly.
@@ -13,12 +13,15 @@ None.
 7. No plan is printed from maps that contradict the faces or the counts that they state.
 8. If a true first map and a later map state their true faces, and three of the later one's marks aren't in a line on the mirror, then misplacing one of its marks, or swapping two, never gives a plan.
 9. Adding true faces and counts never changes a report, or lets in a map that was refused. They can only expose a slip.
-10. With the same maps and `--spares`, logging whole batches as cleaned leaves the other batches exactly as they were, in order, only renumbered.
-11. A saved map, read alone with the same spares, gives the same honeycomb, coordinates and batches as the run that saved it.
-12. Saving never replaces anything or leaves part of a map, and a run whose maps or log are refused saves nothing.
+10. With the same maps, `--spares` and urgent list, if any, logging whole batches as cleaned leaves the other batches exactly as they were, in order, only renumbered.
+11. A saved map, read alone with the same spares and urgent list, gives the same honeycomb, coordinates and batches as the run that saved it.
+12. Saving never replaces anything or leaves part of a map, and a run whose maps, log or urgent list are refused saves nothing.
+13. No urgent segment waits for the sake of one that isn't urgent.
+14. An urgent list never changes which segments are due, or what a saved map holds.
 
 ## Other rules
-- Without `--spares`, the plan has as few batches as possible for what's still due, so a log may regroup the rest. A batch then has no size limit, and batches aren't evened out.
+- Without `--spares`, a batch has no size limit, and batches aren't evened out. Unless an urgent segment is due, the plan then has as few batches as possible for what's still due, so a log may regroup the rest.
+- The order of an urgent list's entries makes no difference.
 - The N of `--spares` may have a `+`, leading zeros and any number of digits.
 - The first map sets the pictures, the coordinates and so which batch a segment falls in. Its marks have to be unambiguous too, even when it's the only map.
 - "Flipped" in the report means relative to the first map, whatever faces the maps state.
@@ -34,4 +37,5 @@ None.
 - A log's entry is spelled exactly as the report would spell it, so `(+1,0)`, `(01,0)` and `(-0,0)` are refused.
 - White space in a log is spaces, tabs, form feeds and CRs. A lone CR separates entries, but doesn't start a new line.
 - The log isn't opened until the maps are accepted, so a refused map is named ahead of a log that can't be read.
+- A fault in the urgent list is named ahead of a map that can't be saved.
 - The map is saved before the report is printed. If the report then can't be written, the exit code is 2 and the saved map stays.
