@@ -89,12 +89,13 @@ test "separate patches take as many batches as the hardest of them" (
   expect plan(Set.of(due)).size == (patches.map(patch => patch.shape.batches).max() else 0)
 }
 
-fn listed_with_spares(text: Str, spares: Spares) -> Text {
+fn listed_with_spares(text: Str, spares: Spares, urgent: [Str] = []) -> Text {
   due = Set.of(drawing.parse(text).map.segments.map(segment => segment.at))
-  plan_with_spares(due, spares).map(batch => batch.keys().map(at => "{at}").join(" ")).join(" | ")
+  batches = plan_with_spares(due, spares, due.filter(at => urgent.has("{at}")))
+  batches.map(batch => batch.keys().map(at => "{at}").join(" ")).join(" | ")
 }
 
-expect plan_with_spares(Set(), 1).is_empty()
+expect plan_with_spares(Set(), 1, Set()).is_empty()
 
 test "with spares, segments take turns by color, then by row, then from the left" {
   expect listed_with_spares("  *   *   *   *\n*   *   *", 1)
@@ -108,6 +109,19 @@ test "a segment goes back to an earlier batch that still has room" {
 test "however many spares there are, the order decides, and not the fewest batches" {
   expect listed_with_spares("*   *   *   *", each(2, 4, Int.max_value()))
     == "(0,0) (3,0) | (1,0) | (2,0)"
+}
+
+test "urgent segments start the first batch, and others may join them" {
+  expect listed_with_spares("*   *   *   *", 2, ["(2,0)"]) == "(2,0) (0,0) | (3,0) (1,0)"
+}
+
+test "urgent neighbors aren't taken out together" {
+  expect listed_with_spares("*   *   *   *", 4, ["(1,0)", "(2,0)"]) == "(1,0) (3,0) | (2,0) (0,0)"
+}
+
+test "urgent segments that outnumber the spares fill the first batches" {
+  expect listed_with_spares("*       *       *       *       *", 2, ["(2,0)", "(4,0)", "(8,0)"])
+    == "(4,0) (2,0) | (8,0) (0,0) | (6,0)"
 }
 
 type FewSpares = Int where 1 <= it <= 30
@@ -124,7 +138,7 @@ test "a plan with spares is safe, and at most two batches longer than any other"
 ) {
   var rng = random.new(seed)
   due = any_due(edit rng)
-  batches = plan_with_spares(due, spares)
+  batches = plan_with_spares(due, spares, Set())
   expect batches.flat_map(batch => batch.keys()).size == due.size
   expect due.all(at => batches.any(batch => batch.has(at)))
   expect batches.all(batch => batch.all(a => not batch.any(b => touch(a, b))))
@@ -134,9 +148,22 @@ test "a plan with spares is safe, and at most two batches longer than any other"
 
 test "cleaning any of the batches leaves the others as they were" (spares: FewSpares, seed: u64) {
   var rng = random.new(seed), left = List<Set<Hex>>()
-  for batch in plan_with_spares(any_due(edit rng), spares) {
+  urgent = if each(false, true) { any_due(edit rng) } else { Set<Hex>() }
+  for batch in plan_with_spares(any_due(edit rng), spares, urgent) {
     if rng.chance(0.6) { left.push(batch) }
   }
 
-  expect plan_with_spares(Set.of(left.flat_map(batch => batch.keys())), spares) == left
+  expect plan_with_spares(Set.of(left.flat_map(batch => batch.keys())), spares, urgent) == left
+}
+
+test "urgent segments get the batches that they'd get if nothing else were due" (
+  spares: FewSpares,
+  seed: u64,
+) {
+  var rng = random.new(seed)
+  due = any_due(edit rng)
+  urgent = any_due(edit rng)
+  urgent_parts = plan_with_spares(due, spares, urgent).map(batch => batch.intersection(urgent))
+  alone = plan_with_spares(due.intersection(urgent), spares, Set())
+  expect urgent_parts[..alone.size] == alone
 }

@@ -324,7 +324,8 @@ pub fn Mirror.cleaning_batches(self, spares: Spares?) -> List<Set<Hex>> {
 
   claim every batch in result { has_no_neighbors(batch) }
   claim if spares is some(limit) {
-    batches.is_filled_in_turn(result, limit) and every batch in result { batch.size <= limit }
+    batches.is_filled_in_turn(result, limit, Set())
+      and every batch in result { batch.size <= limit }
   }
 
   claim if spares is none { result.size <= 3 }
@@ -335,7 +336,11 @@ pub fn Mirror.cleaning_batches(self, spares: Spares?) -> List<Set<Hex>> {
   }
 
   due = @places_that_are(:dirty)
-  if spares is some(limit) { batches.plan_with_spares(due, limit) } else { batches.plan(due) }
+  if spares is some(limit) {
+    batches.plan_with_spares(due, limit, Set())
+  } else {
+    batches.plan(due)
+  }
 }
 
 // Returns the segments that one of the merged maps shows as clean, though another shows them dirty.

@@ -7,12 +7,12 @@ spec fn is_open_to(batch: Set<Hex>, at: Hex, spares: Int) -> Bool {
   batch.size < spares and every other in batch { not are_neighbors(at, other) }
 }
 
-spec fn is_plan_so_far(batches: [Set<Hex>], placed: [Hex], spares: Int) -> Bool {
+spec fn is_plan_so_far(batches: [Set<Hex>], placed: [Hex], spares: Int, urgent: Set<Hex>) -> Bool {
   (every at: Hex {
     times_removed(batches, at) == if placed.has(at) { 1 } else { 0 }
   })
     and (every batch in batches { has_no_neighbors(batch) })
-    and is_filled_in_turn(batches, spares)
+    and is_filled_in_turn(batches, spares, urgent)
 }
 
 // Whether `after` is `before` with this segment added to the batch at `index`, which may be new.
@@ -37,15 +37,20 @@ proof fn joining_keeps_order(
   at: Hex,
   index: Int,
   spares: Int,
+  urgent: Set<Hex>,
 ) {
-  require has_joined(before, after, at, index), is_filled_in_turn(before, spares), spares >= 1
-  require every i in 0..index { turns_away(before[i], at, spares) }
+  require has_joined(before, after, at, index),
+    is_filled_in_turn(before, spares, urgent),
+    spares >= 1
+  require every i in 0..index { turns_away(before[i], at, spares, urgent) }
   require index == before.size or before[index].size < spares
-  claim is_filled_in_turn(after, spares)
+  claim is_filled_in_turn(after, spares, urgent)
 
   prove every other: Hex {
     every i in 0..before.size {
-      if turns_away(before[i], other, spares) { turns_away(after[i], other, spares) }
+      if turns_away(before[i], other, spares, urgent) {
+        turns_away(after[i], other, spares, urgent)
+      }
     }
   }
 }
@@ -57,14 +62,15 @@ proof fn joining_keeps_plan(
   turn: Int,
   index: Int,
   spares: Int,
+  urgent: Set<Hex>,
 ) {
   require 0 <= turn < queue.size, spares >= 1
-  require every i in 0..turn { comes_before(queue[i], queue[turn]) }
-  require is_plan_so_far(before, queue[..turn], spares),
+  require every i in 0..turn { comes_before(queue[i], queue[turn], urgent) }
+  require is_plan_so_far(before, queue[..turn], spares, urgent),
     has_joined(before, after, queue[turn], index)
   require every i in 0..index { not is_open_to(before[i], queue[turn], spares) }
   require index == before.size or is_open_to(before[index], queue[turn], spares)
-  claim is_plan_so_far(after, queue[..turn + 1], spares)
+  claim is_plan_so_far(after, queue[..turn + 1], spares, urgent)
 
   spec at = queue[turn]
   prove not queue[..turn].has(at)
@@ -75,14 +81,14 @@ proof fn joining_keeps_plan(
   }
 
   prove every batch in before {
-    every other in batch { comes_before(other, at) }
+    every other in batch { comes_before(other, at, urgent) }
   } by {
     prove times_removed(before, other) > 0
   }
 
   prove every other: Hex { are_neighbors(at, other) == are_neighbors(other, at) }
   prove has_no_neighbors(after[index])
-  joining_keeps_order(before, after, at, index, spares)
+  joining_keeps_order(before, after, at, index, spares, urgent)
 }
 
 proof fn part_of_plan_is_plan(
@@ -92,14 +98,15 @@ proof fn part_of_plan_is_plan(
   kept: [Int],
   others: [Set<Hex>],
   left: Set<Hex>,
+  urgent: Set<Hex>,
 ) {
-  require is_safe_plan(whole, due), is_filled_in_turn(whole, spares)
+  require is_safe_plan(whole, due), is_filled_in_turn(whole, spares, urgent)
   require are_rising_indexes(kept, whole.size), identical(others, kept.map(i => whole[i]))
   require every at: Hex {
     left.has(at) == any i in kept { whole[i].has(at) }
   }
 
-  claim is_safe_plan(others, left) and is_filled_in_turn(others, spares)
+  claim is_safe_plan(others, left) and is_filled_in_turn(others, spares, urgent)
 
   prove every at: Hex { times_removed(others, at) <= 1 }
 }
@@ -114,15 +121,21 @@ spec fn agree_on(one: [Set<Hex>], other: [Set<Hex>], at: Hex) -> Bool {
 
 // If two plans agree until a segment's turn, a batch that takes it in one can't refuse it in the
 // other.
-proof fn same_batch_is_open(one: Set<Hex>, other: Set<Hex>, at: Hex, spares: Int) {
+proof fn same_batch_is_open(
+  one: Set<Hex>,
+  other: Set<Hex>,
+  at: Hex,
+  spares: Int,
+  urgent: Set<Hex>,
+) {
   require one.has(at), one.size <= spares, has_no_neighbors(one)
   require every earlier in other {
-    if comes_before(earlier, at) { one.has(earlier) }
+    if comes_before(earlier, at, urgent) { one.has(earlier) }
   }
 
-  claim not turns_away(other, at, spares)
+  claim not turns_away(other, at, spares, urgent)
 
-  if every earlier in other { comes_before(earlier, at) } {
+  if every earlier in other { comes_before(earlier, at, urgent) } {
     pigeonhole(other.keys(), each => each, one.keys())
     prove one.keys().has(at)
   }
@@ -134,25 +147,33 @@ proof fn order_decides_batch(
   due: Set<Hex>,
   spares: Int,
   at: Hex,
+  urgent: Set<Hex>,
 ) {
-  require is_safe_plan(one, due), is_filled_in_turn(one, spares)
-  require is_safe_plan(other, due), is_filled_in_turn(other, spares)
+  require is_safe_plan(one, due), is_filled_in_turn(one, spares, urgent)
+  require is_safe_plan(other, due), is_filled_in_turn(other, spares, urgent)
   require every earlier in due {
-    if comes_before(earlier, at) { agree_on(one, other, earlier) }
+    if comes_before(earlier, at, urgent) { agree_on(one, other, earlier) }
   }
 
   require due.has(at)
   claim agree_on(one, other, at)
 
-  joins_no_later(one, other, due, spares, at)
-  joins_no_later(other, one, due, spares, at)
+  joins_no_later(one, other, due, spares, at, urgent)
+  joins_no_later(other, one, due, spares, at, urgent)
 }
 
-proof fn joins_no_later(one: [Set<Hex>], other: [Set<Hex>], due: Set<Hex>, spares: Int, at: Hex) {
-  require is_safe_plan(one, due), is_filled_in_turn(one, spares)
-  require is_safe_plan(other, due), is_filled_in_turn(other, spares)
+proof fn joins_no_later(
+  one: [Set<Hex>],
+  other: [Set<Hex>],
+  due: Set<Hex>,
+  spares: Int,
+  at: Hex,
+  urgent: Set<Hex>,
+) {
+  require is_safe_plan(one, due), is_filled_in_turn(one, spares, urgent)
+  require is_safe_plan(other, due), is_filled_in_turn(other, spares, urgent)
   require every earlier in due {
-    if comes_before(earlier, at) { agree_on(one, other, earlier) }
+    if comes_before(earlier, at, urgent) { agree_on(one, other, earlier) }
   }
 
   claim every i in 0..one.size {
@@ -162,22 +183,22 @@ proof fn joins_no_later(one: [Set<Hex>], other: [Set<Hex>], due: Set<Hex>, spare
   } by {
     if i < j {
       prove every earlier in other[i] {
-        if comes_before(earlier, at) { one[i].has(earlier) }
+        if comes_before(earlier, at, urgent) { one[i].has(earlier) }
       } by {
         prove is_in_batch(other, i, earlier)
         prove agree_on(one, other, earlier)
       }
 
-      same_batch_is_open(one[i], other[i], at, spares)
+      same_batch_is_open(one[i], other[i], at, spares, urgent)
     }
   }
 }
 
 // The queue that `in_turn` returns, in arithmetic that can't overflow.
-spec fn queue_of(due: Set<Hex>) -> [Hex] {
-  claim is_queue_of(result, due)
+spec fn queue_of(due: Set<Hex>, urgent: Set<Hex>) -> [Hex] {
+  claim is_queue_of(result, due, urgent)
 
-  due.keys().sorted_by(at => ((at.q - at.r).floor_mod(3), at.r, at.q))
+  due.keys().sorted_by(at => (not urgent.has(at), (at.q - at.r).floor_mod(3), at.r, at.q))
 }
 
 proof fn agree_until(
@@ -187,15 +208,16 @@ proof fn agree_until(
   spares: Int,
   queue: [Hex],
   turn: Int,
+  urgent: Set<Hex>,
 ) {
-  require is_safe_plan(one, due), is_filled_in_turn(one, spares)
-  require is_safe_plan(other, due), is_filled_in_turn(other, spares)
-  require is_queue_of(queue, due), 0 <= turn <= queue.size
+  require is_safe_plan(one, due), is_filled_in_turn(one, spares, urgent)
+  require is_safe_plan(other, due), is_filled_in_turn(other, spares, urgent)
+  require is_queue_of(queue, due, urgent), 0 <= turn <= queue.size
   claim every i in 0..turn { agree_on(one, other, queue[i]) }
 
   if turn > 0 {
-    agree_until(one, other, due, spares, queue, turn - 1)
-    order_decides_batch(one, other, due, spares, queue[turn - 1])
+    agree_until(one, other, due, spares, queue, turn - 1, urgent)
+    order_decides_batch(one, other, due, spares, queue[turn - 1], urgent)
   }
 }
 
@@ -205,13 +227,14 @@ proof fn order_leaves_one_plan(
   due: Set<Hex>,
   spares: Int,
   queue: [Hex],
+  urgent: Set<Hex>,
 ) {
-  require is_safe_plan(one, due), is_filled_in_turn(one, spares)
-  require is_safe_plan(other, due), is_filled_in_turn(other, spares)
-  require is_queue_of(queue, due)
+  require is_safe_plan(one, due), is_filled_in_turn(one, spares, urgent)
+  require is_safe_plan(other, due), is_filled_in_turn(other, spares, urgent)
+  require is_queue_of(queue, due, urgent)
   claim one == other
 
-  agree_until(one, other, due, spares, queue, queue.size)
+  agree_until(one, other, due, spares, queue, queue.size, urgent)
   prove every at: Hex { agree_on(one, other, at) } by {
     prove due.has(at) or (times_removed(one, at) == 0 and times_removed(other, at) == 0)
     cases queue.has(at)
