@@ -1,8 +1,11 @@
-// The crew's log of the segments that were cleaned since the maps were made.
+// The crew's log of the segments that were cleaned since the maps were made, and its list of
+// urgent ones, which is written the same way.
 
 import ./drawing { rows_of }
 import ./hex { Hex }
 import ./honeycomb { Condition }
+
+pub type Kind = cleaned | urgent
 
 pub type Problem = not_an_entry | no_segment(Text) | not_due(Hex)
 
@@ -32,9 +35,17 @@ pub spec fn lists(row: [u8], at: Hex) -> Bool {
   any word in row.word_list() { names(word, at) }
 }
 
-pub spec fn is_row_read(row: [u8], cleaned: Set<Hex>) -> Bool {
+pub spec fn is_row_read(row: [u8], listed: Set<Hex>) -> Bool {
   every word in row.word_list() {
-    any at in cleaned { names(word, at) }
+    any at in listed { names(word, at) }
+  }
+}
+
+// An urgent list is used for days, so it may name any segment of the mirror.
+pub spec fn Kind.allows(self, at: Hex, conditions: Map<Hex, Condition>) -> Bool {
+  match self {
+    :cleaned => conditions.get(at) == :dirty
+    :urgent => conditions.has(at)
   }
 }
 
@@ -54,34 +65,34 @@ fn coordinates_in(word: [u8]) -> ([u8], [u8])? {
 // Returns none if a number is too large for an Int, and so for any mirror.
 fn place_at(q: [u8], r: [u8]) -> Hex? { Hex { q: try q.to_int(), r: try r.to_int() } }
 
-fn read_entry(word: [u8], conditions: Map<Hex, Condition>) -> Hex {
-  claim if succeeds { names(word, result) and conditions.get(result) == :dirty }
+fn read_entry(word: [u8], conditions: Map<Hex, Condition>, kind: Kind) -> Hex {
+  claim if succeeds { names(word, result) and kind.allows(result, conditions) }
 
   (q, r) = coordinates_in(word) else fail Problem.not_an_entry
   if place_at(q, r) is some(at) and conditions.get(at) is some(condition) {
-    if condition != :dirty { fail Problem.not_due(at) }
+    if kind == :cleaned and condition != :dirty { fail Problem.not_due(at) }
     return at
   }
 
   fail Problem.no_segment(word.utf8_lossy())
 }
 
-fn add_entries(edit cleaned: Set<Hex>, row: [u8], conditions: Map<Hex, Condition>) {
-  claim if succeeds { is_row_read(row, cleaned) }
-  claim every at in old cleaned { cleaned.has(at) }
-  claim every at in cleaned {
-    (old cleaned).has(at) or (conditions.get(at) == :dirty and lists(row, at))
+fn add_entries(edit listed: Set<Hex>, row: [u8], conditions: Map<Hex, Condition>, kind: Kind) {
+  claim if succeeds { is_row_read(row, listed) }
+  claim every at in old listed { listed.has(at) }
+  claim every at in listed {
+    (old listed).has(at) or (kind.allows(at, conditions) and lists(row, at))
   }
 
-  for word in row.words() { cleaned.add(read_entry(word, conditions)) }
+  for word in row.words() { listed.add(read_entry(word, conditions, kind)) }
 }
 
-// Returns the logged segments, each of which has to be dirty in `conditions`.
-pub fn parse(text: [u8], conditions: Map<Hex, Condition>) -> Set<Hex> {
-  // No segment goes uncleaned for an entry that nobody wrote, or that's in a comment.
+// Returns the listed segments. Each has to be in `conditions`, and a cleaned one has to be dirty.
+pub fn parse(text: [u8], conditions: Map<Hex, Condition>, kind: Kind) -> Set<Hex> {
+  // No segment counts as cleaned or urgent for an entry that nobody wrote, or that's in a comment.
   claim if succeeds {
     every at in result {
-      conditions.get(at) == :dirty and any row in rows_of(text) { lists(row, at) }
+      kind.allows(at, conditions) and any row in rows_of(text) { lists(row, at) }
     }
   }
 
@@ -90,17 +101,17 @@ pub fn parse(text: [u8], conditions: Map<Hex, Condition>) -> Set<Hex> {
     every row in rows_of(text) { is_row_read(row, result) }
   }
 
-  var cleaned = Set<Hex>(), line = 0
+  var listed = Set<Hex>(), line = 0
   spec lines = drawing.without_byte_order_mark(text).parts('\n')
   for whole_line in drawing.without_byte_order_mark(text).split('\n') {
     invariant line >= 0 and line + _rest.remaining().size == lines.size
-    invariant every i in 0..line { is_row_read(rows_of(text)[i], cleaned) }
+    invariant every i in 0..line { is_row_read(rows_of(text)[i], listed) }
 
     line += 1
     row = drawing.without_comment(whole_line, line)
     prove row == rows_of(text)[line - 1]
-    add_entries(edit cleaned, row, conditions) catch problem { fail Fault { line, problem } }
+    add_entries(edit listed, row, conditions, kind) catch problem { fail Fault { line, problem } }
   }
 
-  cleaned
+  listed
 }

@@ -1,10 +1,10 @@
 import ./mirror
 
 // Returns the segments that a log has, or why it's refused.
-fn outcome(log: [u8]) -> Text {
+fn outcome(log: [u8], kind: Kind = :cleaned) -> Text {
   merged = mirror.reconcile([drawing.parse("  .A  *B\n*   .C  ?\n  -   .\n").map])
-  cleaned = parse(log, merged.conditions) catch e { return "{e}" }
-  cleaned.keys().map(at => "{at}").join(" ")
+  listed = parse(log, merged.conditions, kind) catch e { return "{e}" }
+  listed.keys().map(at => "{at}").join(" ")
 }
 
 test "a log may have no entries" {
@@ -61,5 +61,15 @@ test "the first fault is named, whatever its kind" {
 }
 
 test "any place is read back as it's printed" (at: Hex) {
-  expect parse("{at}", Map.of_pairs([(at, Condition.dirty)])) == Set.of([at])
+  expect parse("{at}", Map.of_pairs([(at, Condition.dirty)]), each(Kind.all)) == Set.of([at])
+}
+
+test "an urgent list may name a segment that's clean or wasn't seen" {
+  expect outcome("(0,0) (1,0) (1,1) (0,0)", :urgent) == "(0,0) (1,0) (1,1)"
+}
+
+test "an urgent list's faults get the line and the words that a log's would" {
+  fault = each("(1, 0)", "(01,0)", "(-1,2)", "({"9".repeat(30)},0)", "(1,0) # oil", "# oil\r(1,0)")
+  refusal = outcome("(0,0)\n{fault}", :urgent)
+  expect refusal.starts_with("line 2") and refusal == outcome("(1,0)\n{fault}")
 }

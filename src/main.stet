@@ -62,7 +62,7 @@ fn read_map(file: cli.File) -> Drawing {
 
 fn read_log(file: cli.File, merged: Mirror) -> Set<Hex> {
   text = read_bytes(file)
-  cleaning_log.parse(text, merged.conditions) catch e {
+  cleaning_log.parse(text, merged.conditions, :cleaned) catch e {
     fail Failure.refused("{file}: {system.unquoted_line("{e}")}")
   }
 }
