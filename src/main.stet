@@ -18,6 +18,7 @@ data Options {
   turn: Turns = 0,        // then turn it clockwise by N sixths of a circle
   spares: SparesOption?,  // put at most N segments in a batch
   cleaned: cli.File?,     // a file of the segments that were cleaned since the maps were made
+  urgent: cli.File?,      // a file of the segments to take out first
   save: cli.File?,        // also write the updated honeycomb to a new file, as a map
 }
 
@@ -26,6 +27,7 @@ Options is cli.Cli {
   turn as "--turn N",
   spares as "--spares N",
   cleaned as "--cleaned LOG",
+  urgent as "--urgent LIST",
   save as "--save FILE"
 }
 
@@ -60,9 +62,9 @@ fn read_map(file: cli.File) -> Drawing {
   }
 }
 
-fn read_log(file: cli.File, merged: Mirror) -> Set<Hex> {
+fn read_list(file: cli.File, merged: Mirror, kind: cleaning_log.Kind) -> Set<Hex> {
   text = read_bytes(file)
-  cleaning_log.parse(text, merged.conditions, :cleaned) catch e {
+  cleaning_log.parse(text, merged.conditions, kind) catch e {
     fail Failure.refused("{file}: {system.unquoted_line("{e}")}")
   }
 }
@@ -95,14 +97,21 @@ fn run(options: Options) {
 
   claim before mirror.reconcile(all) { all.size == options.maps.size }
 
-  // Nor one that leaves out its log.
-  claim before io.with_stdout(_) { options.cleaned is none or read_log returned _ }
+  // Nor one that leaves out its log or its urgent list.
+  claim before io.with_stdout(_) {
+    options.cleaned is none or read_list(kind: :cleaned) returned _
+  }
+
+  claim before io.with_stdout(_) {
+    options.urgent is none or read_list(kind: :urgent) returned _
+  }
 
   // The same goes for a saved map.
   claim before io.save_new(_, _, _) {
     read_map never failed
       and mirror.reconcile returned _
-      and (options.cleaned is none or read_log returned _)
+      and (options.cleaned is none or read_list(kind: :cleaned) returned _)
+      and (options.urgent is none or read_list(kind: :urgent) returned _)
   }
 
   // A report shows that the map was saved, if that was asked for.
@@ -119,15 +128,21 @@ fn run(options: Options) {
     fail Failure.refused("{options.maps[refusal.map_index]}: {system.unquoted_line(reason)}")
   }
 
-  cleaned = if options.cleaned is some(file) { read_log(file, merged) } else { Set<Hex>() }
+  cleaned = if options.cleaned is some(file) {
+    read_list(file, merged, :cleaned)
+  } else {
+    Set<Hex>()
+  }
+
   merged.mark_clean(cleaned)
+  urgent = if options.urgent is some(file) { read_list(file, merged, :urgent) } else { Set<Hex>() }
 
   if options.save is some(file) {
     save_map(file, Honeycomb { ..merged.honeycomb(), face: merged.face(maps) })
   }
 
   view = Orientation { is_flipped: options.flip, turns: options.turn }
-  text = report.write(merged, cleaned, maps, names, options.spares?.count, view)
+  text = report.write(merged, cleaned, urgent, maps, names, options.spares?.count, view)
   io.with_stdout(add => add(text)) catch e {
     fail Failure.io_failed("the output is incomplete: {e}")
   }

@@ -317,30 +317,33 @@ pub fn Mirror.places_that_are(self, wanted: Condition) -> Set<Hex> {
 }
 
 // Without a number of spares, a batch may have any size.
-pub fn Mirror.cleaning_batches(self, spares: Spares?) -> List<Set<Hex>> {
+pub fn Mirror.cleaning_batches(self, spares: Spares?, urgent: Set<Hex>) -> List<Set<Hex>> {
+  spec is_urgent_due = any at in urgent { @conditions.get(at) == :dirty }
+
   claim every at: Hex {
     times_removed(result, at) == if @conditions.get(at) == :dirty { 1 } else { 0 }
   }
 
   claim every batch in result { has_no_neighbors(batch) }
   claim if spares is some(limit) {
-    batches.is_filled_in_turn(result, limit, Set())
+    batches.is_filled_in_turn(result, limit, urgent)
       and every batch in result { batch.size <= limit }
   }
 
-  claim if spares is none { result.size <= 3 }
+  claim if spares is none and is_urgent_due {
+    batches.is_filled_in_turn(result, Int.max_value(), urgent)
+  }
+
+  claim if spares is none and not is_urgent_due { result.size <= 3 }
   claim every other: List<Set<Hex>> {
-    if spares is none and is_safe_plan(other, @places_that_are(:dirty)) {
+    if spares is none and not is_urgent_due and is_safe_plan(other, @places_that_are(:dirty)) {
       result.size <= other.size
     }
   }
 
   due = @places_that_are(:dirty)
-  if spares is some(limit) {
-    batches.plan_with_spares(due, limit, Set())
-  } else {
-    batches.plan(due)
-  }
+  if spares is none and not due.has_any(urgent) { return batches.plan(due) }
+  batches.plan_with_spares(due, spares else Int.max_value(), urgent)
 }
 
 // Returns the segments that one of the merged maps shows as clean, though another shows them dirty.

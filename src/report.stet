@@ -54,7 +54,13 @@ fn honeycomb_section(merged: Mirror, view: Orientation) -> Text {
 }
 
 // Lists what was cleaned, and what the crew may want to look at again. It may be empty.
-fn lists_section(merged: Mirror, cleaned: Set<Hex>, maps: [Honeycomb], names: [Text]) -> Text {
+fn lists_section(
+  merged: Mirror,
+  cleaned: Set<Hex>,
+  urgent: Set<Hex>,
+  maps: [Honeycomb],
+  names: [Text],
+) -> Text {
   var text = ""
   if not cleaned.is_empty() {
     text.add(listing("Cleaned since the maps were made", cleaned))
@@ -69,6 +75,9 @@ fn lists_section(merged: Mirror, cleaned: Set<Hex>, maps: [Honeycomb], names: [T
 
   unseen = merged.places_that_are(:unseen)
   if not unseen.is_empty() { text.add(listing("Not seen in any map", unseen)) }
+
+  not_due = urgent.filter(at => merged.conditions[at] != :dirty)
+  if not not_due.is_empty() { text.add(listing("Urgent, but not due", not_due)) }
   text
 }
 
@@ -125,8 +134,8 @@ fn numbers_for(plan: [Set<Hex>], view: Orientation) -> Map<Hex, Int> {
   numbers
 }
 
-fn batches_section(merged: Mirror, spares: Spares?, view: Orientation) -> Text {
-  plan = merged.cleaning_batches(spares)
+fn batches_section(merged: Mirror, spares: Spares?, urgent: Set<Hex>, view: Orientation) -> Text {
+  plan = merged.cleaning_batches(spares, urgent)
   if plan.is_empty() { return "No segment is due for cleaning.\n" }
 
   var listings = ""
@@ -141,6 +150,7 @@ fn batches_section(merged: Mirror, spares: Spares?, view: Orientation) -> Text {
 pub fn write(
   merged: Mirror,
   cleaned: Set<Hex>,
+  urgent: Set<Hex>,
   maps: [Honeycomb],
   names: [Text],
   spares: Spares?,
@@ -151,8 +161,8 @@ pub fn write(
   sections = [
     maps_section(merged, names),
     honeycomb_section(merged, view),
-    lists_section(merged, cleaned, maps, names),
-    batches_section(merged, spares, view),
+    lists_section(merged, cleaned, urgent, maps, names),
+    batches_section(merged, spares, urgent, view),
   ]
 
   sections.filter(section => not section.is_empty()).join("\n")

@@ -1,0 +1,249 @@
+// Whole runs with a list of urgent segments.
+
+import server/scenarios { CommandResult, read_file, run_command, write_file }
+import ./main
+
+const map = """
+    *A  .   *
+  .   *   .   *B
+    *C  ?   *
+
+  """
+
+// Runs a test's commands on a machine that has the map above, and this list in oil.txt.
+fn with_list(list: Str, scene: fn()) {
+  files: [(Str, [u8])] = [("map.txt", map), ("oil.txt", list)]
+  scenarios.run(main.main, autostart: false, files: files, scene)
+}
+
+test "an urgent segment starts batch 1, and another fills it" with scenarios {
+  expected = """
+    Maps
+      map.txt: as drawn
+
+    Honeycomb, as drawn: 3 clean (.), 6 dirty (*), 1 not seen (?)
+
+      *A  .   *
+    .   *   .   *B
+      *C  ?   *
+
+    Not seen in any map: 1 segment
+      (0,2)
+
+    Cleaning batches
+
+      1A  .   3
+    .   3   .   2B
+      2C  ?   1
+
+    Batch 1: 2 segments
+      (0,0) (1,2)
+    Batch 2: 2 segments
+      (2,1) (-1,2)
+    Batch 3: 2 segments
+      (2,0) (0,1)
+
+    """
+  with_list("(1,2)\n", () => {
+    expect run_command("map.txt --spares 2 --urgent oil.txt") == CommandResult { stdout: expected }
+  })
+}
+
+test "without --spares, the others take their turns with no limit on size" with scenarios {
+  expected = """
+    Maps
+      map.txt: as drawn
+
+    Honeycomb, as drawn: 3 clean (.), 6 dirty (*), 1 not seen (?)
+
+      *A  .   *
+    .   *   .   *B
+      *C  ?   *
+
+    Not seen in any map: 1 segment
+      (0,2)
+
+    Cleaning batches
+
+      2A  .   2
+    .   1   .   1B
+      2C  ?   2
+
+    Batch 1: 2 segments
+      (0,1) (2,1)
+    Batch 2: 4 segments
+      (0,0) (2,0) (-1,2) (1,2)
+
+    """
+  with_list("# Oil from the crane\r\n(2,1) (0,1)\r\n\r\n(2,1)\r\n", () => {
+    expect run_command("map.txt --urgent oil.txt") == CommandResult { stdout: expected }
+  })
+}
+
+test "an entry that's clean is listed, and doesn't become due" with scenarios {
+  expected = """
+    Maps
+      map.txt: as drawn
+
+    Honeycomb, flipped: 3 clean (.), 6 dirty (*), 1 not seen (?)
+
+      *   .   *A
+    *B  .   *   .
+      *   ?   *C
+
+    Not seen in any map: 1 segment
+      (0,2)
+    Urgent, but not due: 1 segment
+      (1,0)
+
+    Cleaning batches
+
+      3   .   1A
+    2B  .   2   .
+      3   ?   1C
+
+    Batch 1: 2 segments
+      (0,0) (-1,2)
+    Batch 2: 2 segments
+      (0,1) (2,1)
+    Batch 3: 2 segments
+      (2,0) (1,2)
+
+    """
+  with_list("(1,0)\n", () => {
+    expect run_command("map.txt --spares 2 --urgent oil.txt --flip")
+      == CommandResult { stdout: expected }
+  })
+}
+
+test "a list outlasts a log, and gives a saved map the same batches" with scenarios {
+  first_day = """
+    Maps
+      map.txt: as drawn
+
+    Honeycomb, as drawn: 4 clean (.), 5 dirty (*), 1 not seen (?)
+
+      *A  .   *
+    .   *   .   *B
+      *C  ?   .
+
+    Cleaned since the maps were made: 1 segment
+      (1,2)
+    Not seen in any map: 1 segment
+      (0,2)
+    Urgent, but not due: 2 segments
+      (0,2) (1,2)
+
+    Cleaning batches
+
+      2A  .   2
+    .   1   .   1B
+      2C  ?   .
+
+    Batch 1: 2 segments
+      (0,1) (2,1)
+    Batch 2: 3 segments
+      (0,0) (2,0) (-1,2)
+
+    """
+  next_day = """
+    Maps
+      next.txt: as drawn
+
+    Honeycomb, as drawn: 4 clean (.), 5 dirty (*), 1 not seen (?)
+
+      *A  .   *
+    .   *   .   *B
+      *C  ?   .
+
+    Not seen in any map: 1 segment
+      (0,2)
+    Urgent, but not due: 2 segments
+      (0,2) (1,2)
+
+    Cleaning batches
+
+      2A  .   2
+    .   1   .   1B
+      2C  ?   .
+
+    Batch 1: 2 segments
+      (0,1) (2,1)
+    Batch 2: 3 segments
+      (0,0) (2,0) (-1,2)
+
+    """
+  with_list("(1,2) (0,1) (0,2)\n", () => {
+    write_file("day.log", "(1,2)\n")
+    expect run_command("map.txt --spares 3 --cleaned day.log --urgent oil.txt --save next.txt")
+      == CommandResult { stdout: first_day }
+    expect run_command("next.txt --spares 3 --urgent oil.txt") == CommandResult { stdout: next_day }
+  })
+}
+
+test "an urgent segment waits for an urgent neighbor, whichever is listed first" with scenarios {
+  with_list(each("(2,1) (1,2)", "(1,2) (2,1)"), () => {
+    expect run_command("map.txt --urgent oil.txt").stdout.ends_with(
+      "Batch 1: 3 segments\n  (0,0) (2,1) (-1,2)\nBatch 2: 3 segments\n  (2,0) (0,1) (1,2)\n"
+    )
+  })
+}
+
+test "urgent segments never take more spares than there are" with scenarios {
+  with_list("(2,0) (0,1) (1,2)", () => {
+    expect run_command("map.txt --urgent oil.txt --spares 2").stdout.ends_with(
+      "Batch 1: 2 segments\n  (2,0) (0,1)\nBatch 2: 2 segments\n  (0,0) (1,2)\n"
+        + "Batch 3: 2 segments\n  (2,1) (-1,2)\n"
+    )
+  })
+}
+
+test "a list costs an extra batch only while one of its segments is due" with scenarios {
+  with_list(each("", "(0,1)"), () => {
+    write_file("row.txt", "*A  *B  *   *\n  .C\n")
+    expect run_command("row.txt --urgent oil.txt").stdout
+      .ends_with("Batch 1: 2 segments\n  (0,0) (2,0)\nBatch 2: 2 segments\n  (1,0) (3,0)\n")
+    write_file("oil.txt", "(0,0)")
+    expect run_command("row.txt --urgent oil.txt").stdout.ends_with(
+      "Batch 1: 2 segments\n  (0,0) (3,0)\nBatch 2: 1 segment\n  (1,0)\n"
+        + "Batch 3: 1 segment\n  (2,0)\n"
+    )
+  })
+}
+
+test "a list that can't be used or read gives no report, and saves nothing" with scenarios {
+  with_list("(1,2)\n(9,9)\n", () => {
+    write_file("bad.txt", "# Oil\n(1, 2)\n")
+    for (list, exit_code, reason) in [
+      ("oil.txt", u8(1), "line 2: the mirror has no segment at (9,9)"),
+      ("bad.txt", 1, "line 2: expected entries as the report prints them, such as (-1,2)"),
+      ("missing.txt", 2, "no such file or folder"),
+    ] {
+      for save in ["", "--save next.txt", "--save map.txt"] {
+        expect run_command("map.txt --urgent {list} {save}")
+          == CommandResult { exit_code, stderr: "honeycomb: {list}: {reason}\n" }
+      }
+    }
+
+    expect read_file("next.txt") is none
+  })
+}
+
+test "a fault in the maps or the log comes before any in the list" with scenarios {
+  with_list("(9,9)", () => {
+    write_file("day.log", "(1,0)\n")
+    write_file("ambiguous.txt", "*A")
+    for (option, file, exit_code) in [
+      ("", "ambiguous.txt", u8(1)),
+      ("--cleaned", "day.log", 1),
+      ("--cleaned", "missing.log", 2),
+    ] {
+      refusal = run_command("map.txt {option} {file}")
+      expect refusal.exit_code == exit_code and refusal.stdout == ""
+      expect refusal.stderr.contains(file)
+      for list in ["oil.txt", "missing.txt"] {
+        expect run_command("map.txt --urgent {list} {option} {file}") == refusal
+      }
+    }
+  })
+}
