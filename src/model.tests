@@ -152,7 +152,13 @@ fn checked_fit(sheet: Sheet, sheets: [Sheet], mirror: [Cell]) -> Fit {
 }
 
 // The merged cells, from the mark that's first in the alphabet, and what each sheet gave.
-pub type Survey { names: List<Text>, fits: List<Fit>, cells: List<Cell>, cleaned: List<Spot> = [] }
+pub type Survey {
+  names: List<Text>,
+  fits: List<Fit>,
+  cells: List<Cell>,
+  cleaned: List<Spot> = [],
+  urgent: List<Spot> = [],
+}
 
 pub fn survey(sheets: [Sheet]) -> Survey {
   for sheet in sheets {
@@ -182,6 +188,8 @@ fn spots_with(cells: [Cell], symbol: Char) -> List<Spot> {
   cells.filter(cell => cell.symbol == symbol).map(cell => cell.at)
 }
 
+pub fn Survey.spots(self) -> List<Spot> { @cells.map(cell => cell.at) }
+
 pub fn Survey.due(self) -> List<Spot> { spots_with(@cells, '*') }
 
 pub fn Survey.after_cleaning(self, log: [Spot]) -> Survey {
@@ -191,6 +199,8 @@ pub fn Survey.after_cleaning(self, log: [Spot]) -> Survey {
     cleaned: @due().filter(at => log.has(at)),
   }
 }
+
+pub fn Survey.with_urgent(self, list: [Spot]) -> Survey { Survey { ..self, urgent: copy list } }
 
 // Two batches are enough unless some ring has an odd length, and then two of its neighbors are
 // equally far from any segment of their patch.
@@ -209,16 +219,25 @@ fn fewest_batches(due: [Spot]) -> Int {
   count
 }
 
-// With spares there's just one right plan.
+fn by_remainder(spots: [Spot]) -> List<Spot> {
+  [0, 1, 2].flat_map(remainder => spots.filter(at => ((at.x - 3 * at.y) / 2 - remainder) % 3 == 0))
+}
+
+// With spares, or an urgent segment that's due, there's just one right plan.
 pub fn Survey.plan_for(self, spares: Int) -> List<List<Spot>> {
   due = @due()
-  var plan = List<List<Spot>>()
-  for remainder in 0..3 {
-    for at in due.filter(each => ((each.x - 3 * each.y) / 2 - remainder) % 3 == 0) {
-      match plan.find_where(batch => batch.size < spares and not batch.any(b => at.touches(b))) {
-        some(i) => plan[i].push(at)
-        none => plan.push([at])
-      }
+  urgent = due.filter(at => @urgent.has(at))
+  var plan = List<List<Spot>>(), waiting = by_remainder(due.filter(at => not urgent.has(at)))
+  if 1 <= urgent.size <= spares and not urgent.any(a => urgent.any(b => a.touches(b))) {
+    plan.push(urgent)
+  } else {
+    waiting = by_remainder(urgent) + waiting
+  }
+
+  for at in waiting {
+    match plan.find_where(batch => batch.size < spares and not batch.any(b => at.touches(b))) {
+      some(i) => plan[i].push(at)
+      none => plan.push([at])
     }
   }
 
@@ -273,6 +292,8 @@ pub fn Survey.report(self, plan: [List<Spot>], view: Side) -> Text {
   text.add("{picture(seen_from(@cells, view))}\n")
 
   lists.add(listing("Not seen in any map", unseen))
+  not_due = @spots().filter(at => @urgent.has(at) and not due.has(at))
+  lists.add(listing("Urgent, but not due", not_due))
   if not lists.is_empty() { text.add("{lists}\n") }
   if due.is_empty() { return text + "No segment is due for cleaning.\n" }
 

@@ -174,12 +174,12 @@ test "with spares, a drawn survey gets the model's batches" (seed: u64) with sce
   })
 }
 
-// Writes a log in any order, with some entries twice.
-fn write_log(edit rng: Rng, cleaned: [Spot]) {
-  var entries = cleaned.flat_map(at => List.filled(rng.between(1, 2), at.name()))
+// Writes a log or an urgent list in any order, with some entries twice.
+fn write_list(edit rng: Rng, name: Str, spots: [Spot]) {
+  var entries = spots.flat_map(at => List.filled(rng.between(1, 2), at.name()))
   rng.shuffle(edit entries)
   spaces = [" ", "\t", "\n", "\r\n", "\n\n# (0,0)\n  "]
-  write_file("log", entries.map(entry => entry + spaces[rng.below(spaces.size)]).join(""))
+  write_file(name, entries.map(entry => entry + spaces[rng.below(spaces.size)]).join(""))
 }
 
 test "after a log, a drawn survey gets the model's report and saved map" (seed: u64)
@@ -194,7 +194,7 @@ test "after a log, a drawn survey gets the model's report and saved map" (seed: 
   cleaned = before.due().filter(_ => rng.chance(0.3))
   survey = before.after_cleaning(cleaned)
   scenarios.run(main.main, autostart: false, () => {
-    write_log(edit rng, cleaned)
+    write_list(edit rng, "log", cleaned)
     result = run_on(sheets, view, "{spares_option} --cleaned log --save next")
     plan = if spares is some(count) {
       survey.plan_for(count)
@@ -211,5 +211,40 @@ test "after a log, a drawn survey gets the model's report and saved map" (seed: 
     for heading in ["Not seen in any map", "Cleaning batches"] {
       expect again.cut_text(heading).1 == result.stdout.cut_text(heading).1
     }
+  })
+}
+
+test "with an urgent list, a drawn survey gets the model's report and the same saved map" (
+  seed: u64,
+) with scenarios {
+  set_time_limit(120s)
+  var rng = random.new(seed)
+  sheets = any_sheets(edit rng)
+  view = any_side(edit rng)
+  spares = if rng.chance(0.5) { rng.between(1, 8) } else { none }
+  spares_option = spares.map(count => "--spares {count}") else ""
+  before = model.survey(sheets) catch _ { return }
+  cleaned = before.due().filter(_ => rng.chance(0.2))
+  oil = one_of(edit rng, [0.02, 0.1, 0.5, 1.0])
+  urgent = before.spots().filter(_ => rng.chance(oil))
+  survey = before.after_cleaning(cleaned).with_urgent(urgent)
+  scenarios.run(main.main, autostart: false, () => {
+    write_list(edit rng, "log", cleaned)
+    write_list(edit rng, "oil", urgent)
+    usual = run_on(sheets, view, "{spares_option} --cleaned log --save usual")
+    result = run_on(sheets, view, "{spares_option} --cleaned log --save next --urgent oil")
+    plan = if survey.due().any(at => urgent.has(at)) {
+      survey.plan_for(spares else survey.due().size)
+    } else if spares is some(count) {
+      before.after_cleaning(cleaned).plan_for(count)
+    } else {
+      survey.plan_in(usual.stdout)
+    }
+
+    expect result == CommandResult { stdout: survey.report(plan, view) }
+    expect read_file("next") == read_file("usual")
+
+    again = run_command("next {spares_option} --urgent oil {view_options(view)}").stdout
+    expect again.cut_text("Cleaning batches").1 == result.stdout.cut_text("Cleaning batches").1
   })
 }
