@@ -77,6 +77,27 @@ sed -n '/^Batch 1:/,$p' out | cmp - left
 segments: 1000519" ]
 "$PROGRAM" next --spares 1000000 | sed -n '/^Batch 1:/,$p' | cmp - left
 
+# Prints the entries of the batches whose number is from $1 to $2, one on each line.
+entries() {
+  awk -v first="$1" -v last="$2" '/^Batch/ { batch++; next }
+    batch >= first && batch <= last { for (i = 1; i <= NF; i++) print $i }'
+}
+
+# If the last of the three is urgent, it comes first. The logged one is only listed as not due.
+entries 2 2 < left > last
+cat log last > oil
+"$PROGRAM" front rear --cleaned log --urgent oil --save urgent-next > out
+grep -qx 'Urgent, but not due: 333,505 segments' out
+entries 1 1 < out | cmp - last
+cmp next urgent-next
+
+# Without the log, 667,012 urgent segments are due, and each touches others. With four spares they
+# fill the first 166,753 batches, and the rest still follow.
+"$PROGRAM" front rear --spares 4 --urgent oil > out
+entries 1 166753 < out | LC_ALL=C sort > first
+awk '{ for (i = 1; i <= NF; i++) print $i }' oil | LC_ALL=C sort | cmp - first
+[ "$(entries 166754 1000519 < out | wc -l)" -eq 333507 ]
+
 # Saving doesn't follow a link, write to a device or make a folder.
 ln -s nowhere link
 for name in link /dev/null nowhere/next; do
