@@ -1,6 +1,6 @@
 // Groups segments into batches that can be taken out together.
 
-part spares, proofs/batches, proofs/spares
+part spares, urgency, proofs/batches, proofs/spares
 
 import ./hex { Hex, are_neighbors }
 

@@ -325,6 +325,7 @@ pub fn Mirror.cleaning_batches(self, spares: Spares?, urgent: Set<Hex>) -> List<
   }
 
   claim every batch in result { has_no_neighbors(batch) }
+  claim batches.puts_urgent_first(result, spares else Int.max_value(), urgent)
   claim if spares is some(limit) {
     batches.is_filled_in_turn(result, limit, urgent)
       and every batch in result { batch.size <= limit }

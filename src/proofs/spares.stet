@@ -257,3 +257,12 @@ proof fn order_leaves_one_plan(
   prove one.size == other.size
   prove every i, batch in one { batch == other[i] }
 }
+
+proof fn order_ignores_absent(batches: [Set<Hex>], spares: Int, urgent: Set<Hex>) {
+  require is_filled_in_turn(batches, spares, Set())
+  require every batch in batches {
+    every at in batch { not urgent.has(at) }
+  }
+
+  claim is_filled_in_turn(batches, spares, urgent)
+}
