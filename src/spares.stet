@@ -62,11 +62,7 @@ pub fn plan_with_spares(due: Set<Hex>, spares: Spares, urgent: Set<Hex>) -> List
     // This search is short. Only its own neighbors get past a batch that has room, and they can't
     // make up more than a few batches.
     var index = first_with_room
-    while index < batches.size and not can_join(batches[index], at, spares) {
-      invariant first_with_room <= index <= batches.size
-
-      index += 1
-    }
+    while index < batches.size and not can_join(batches[index], at, spares) { index += 1 }
 
     spec before = batches
     if index == batches.size { batches.push(Set()) }

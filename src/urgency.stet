@@ -27,8 +27,6 @@ pub proof fn urgent_start_first_batch(due: Set<Hex>, spares: Spares, urgent: Set
   claim batches.size > 0 and batches[0].has(at)
 
   prove times_removed(batches, at) == 1
-  prove every other in batches[0] { due.has(other) } by { prove times_removed(batches, other) > 0 }
-
   same_batch_is_open(urgent_due, batches[0], at, spares, urgent)
 }
 
@@ -36,13 +34,8 @@ pub proof fn list_with_none_due_changes_nothing(due: Set<Hex>, spares: Spares, u
   require every at in urgent { not due.has(at) }
   claim plan_with_spares(due, spares, urgent) == plan_with_spares(due, spares, Set())
 
+  // The usual plan holds no urgent segment, so it follows the urgent order too.
   spec usual = plan_with_spares(due, spares, Set())
-  prove every batch in usual {
-    every at in batch { not urgent.has(at) }
-  } by {
-    prove times_removed(usual, at) > 0
-  }
-
   order_ignores_absent(usual, spares, urgent)
   spec batches = plan_with_spares(due, spares, urgent)
   order_leaves_one_plan(batches, usual, due, spares, queue_of(due, urgent), urgent)

@@ -137,7 +137,6 @@ proof fn same_batch_is_open(
 
   if every earlier in other { comes_before(earlier, at, urgent) } {
     pigeonhole(other.keys(), each => each, one.keys())
-    prove one.keys().has(at)
   }
 }
 
@@ -235,10 +234,6 @@ proof fn order_leaves_one_plan(
   claim one == other
 
   agree_until(one, other, due, spares, queue, queue.size, urgent)
-  prove every at: Hex { agree_on(one, other, at) } by {
-    prove due.has(at) or (times_removed(one, at) == 0 and times_removed(other, at) == 0)
-    cases queue.has(at)
-  }
 
   prove every i, batch in one {
     every at in batch { is_in_batch(other, i, at) }

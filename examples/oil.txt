@@ -1,0 +1,2 @@
+# Oil from the crane
+(0,4) (1,3)
