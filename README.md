@@ -53,8 +53,9 @@ last one counts.
 Coordinates `(q,r)` start at the mark that's first in the alphabet. In the first map, q counts steps to
 the right, and r counts steps down and to the right. The options don't change them.
 
-The exit code is 1 if a map or a log is refused, and then nothing is printed but the reason. It's 2 for a
-wrong command line, a file that can't be read or saved, or output that can't be written.
+The exit code is 1 if a map, a log or an urgent list is refused, and then nothing is printed but the
+reason. It's 2 for a wrong command line, a file that can't be read or saved, or output that can't be
+written.
 
 ## Working a day at a time
 
@@ -116,6 +117,36 @@ These options have limits:
   that was saved from it. With another, the same entries may name other segments, and if those are due
   too, nothing warns of it.
 - Without `--spares`, what's left after a log is planned afresh, so segments may change batches.
+
+## Cleaning urgent segments first
+
+`--urgent LIST` reads a file of the segments that can't wait. Write it as a log, like examples/oil.txt:
+
+    # Oil from the crane
+    (0,4) (1,3)
+
+On Monday, (0,4) was in the last batch. With the list, it's in the first:
+
+    tmp/honeycomb --spares 2 --urgent examples/oil.txt examples/front.txt examples/rear.txt
+
+That report has:
+
+    Urgent, but not due: 1 segment
+      (1,3)
+    ...
+    Batch 1: 2 segments
+      (1,1) (0,4)
+
+- The listed segments that are due start batch 1. The others then take their turns by the order and rule
+  of `--spares`, and may join batch 1 too. Without `--spares`, a batch has no limit on its size.
+- **Urgent segments can't all be in batch 1 if some are neighbors, or if they outnumber the spares.** They
+  then take their turns by that same order and rule, ahead of all the others. The report doesn't warn of it.
+- **The option may cost extra batches,** with or without `--spares`, and beyond the two that `--spares` may
+  cost. If no listed segment is due, the batches are as they'd be without it.
+- One list can serve for days. An entry that's clean, not seen or logged as cleaned doesn't become due, and
+  is shown under "Urgent, but not due". A list is refused if it's badly written or has an entry that's off
+  the mirror. Its coordinates belong to the first map, as a log's do.
+- A saved map doesn't record urgency, so it needs the same list to give the same batches.
 
 ## Writing a map
 
@@ -188,33 +219,40 @@ Proved, for every run that finishes:
 - **Where a crew stood.** If maps are accepted, so are the same readings drawn from any other sides, above
   or below, and every segment gets the same condition. Only the coordinates change, with the first map.
 - **Batches.** Every dirty segment is in exactly one batch, with none of its neighbors, and no other
-  segment is in any. Without spares, there are at most three batches, and no such plan has fewer.
+  segment is in any, whatever is urgent. Without spares, and with no urgent segment due, there are at most
+  three batches, and no such plan has fewer.
 - **Spares.** No batch is empty or exceeds the spares, and each segment is in the earliest batch that could
-  take it in its turn. If any whole batches are no longer due, the plan for the rest is the other batches,
-  unchanged and in order.
+  take it in its turn. If any whole batches are no longer due, the plan for the rest, with the same urgent
+  list, is the other batches, unchanged and in order.
+- **Urgent segments.** Each batch that comes before an urgent segment's is full of urgent ones, or holds an
+  urgent neighbor of it. If those that are due can come out together, they're all in batch 1. While any is
+  due, segments take their turns even without spares. If none is, a plan with spares is unchanged.
 - **The log.** If a log is accepted, each word outside its comment lines names a segment that's due, and
-  just those segments are returned. Marking them clean changes no other segment.
+  just those segments are returned. Marking them clean changes no other segment. An urgent list is read
+  the same way, but may name any segment of the mirror.
 - **The report's parts.** The honeycomb that's made for drawing has just the merged segments and marks. The
   searches for "Clean in ..." and "Not seen in any map" find the right segments, and sorting a list loses
   and repeats none. In any view, the number that's worked out for a segment is its batch's.
-- **No partial plan.** The report isn't printed unless every map was read and merged, any log was
-  accepted, and the map was saved if that was asked for.
-- **Saving.** Nothing is saved unless the maps and any log were accepted. Files are only written by the
-  library's call that saves under a free name. The face that's worked out for the saved map agrees with
-  every map that states one, and there's none just if no map does.
+- **No partial plan.** The report isn't printed unless every map was read and merged, any log and urgent
+  list were accepted, and the map was saved if that was asked for.
+- **Saving.** Nothing is saved unless the maps and any log and urgent list were accepted. Files are only
+  written by the library's call that saves under a free name. The face that's worked out for the saved map
+  agrees with every map that states one, and there's none just if no map does.
 
 The proofs stop before the text of the report and of the saved map. These are only tested:
 
 - Putting those parts together: turning and drawing the pictures, the lists, the counts, and the words and
   positions in a refusal. Whole runs on random mirrors of up to 91 segments are compared byte for byte
-  with a separate model (src/model.tests), in every view, with holes, partial maps, crews' slips, spares
-  and logs. That checks the picture's numbers against the lists below it.
+  with a separate model (src/model.tests), in every view, with holes, partial maps, crews' slips, spares,
+  logs and urgent lists. That checks the picture's numbers against the lists below it.
 - What a saved map holds, and that reading it alone gives the same honeycomb, coordinates and batches.
+- That an urgent list doesn't change a saved map, and that without `--spares`, a list with no segment due
+  moves none to another batch.
 - That saving replaces nothing and leaves no part of a map, with a full or failing disk, a kill, a power
   cut or another run that saves at the same time.
-- That a well written log is accepted, that an entry has to be spelled as in the report, and that a refusal
-  names the first fault.
-- That `--spares` takes at most two batches more than the fewest.
+- That a well written log or urgent list is accepted, that an entry has to be spelled as in the report, and
+  that a refusal names the first fault.
+- That `--spares` takes at most two batches more than the fewest, when nothing is urgent.
 - That a well drawn text is read and not refused, and that one which is misdrawn is refused with the
   right message. That includes a comment that would hide a row, and a line between rows that would shift
   them.
