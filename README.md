@@ -217,39 +217,43 @@ Proved, for every run that finishes:
 - **Merging.** A segment is dirty exactly if some map shows it dirty. It's clean exactly if some map shows
   it clean and none shows it dirty.
 - **Where a crew stood.** If maps are accepted, so are the same readings drawn from any other sides, above
-  or below, and every segment gets the same condition. Only the coordinates change, with the first map.
+  or below, and every segment gets the same condition. If the first map is drawn from another side, the
+  coordinates change, and the batches may too.
 - **Batches.** Every dirty segment is in exactly one batch, with none of its neighbors, and no other
   segment is in any, whatever is urgent. Without spares, and with no urgent segment due, there are at most
   three batches, and no such plan has fewer.
 - **Spares.** No batch is empty or exceeds the spares, and each segment is in the earliest batch that could
-  take it in its turn. If any whole batches are no longer due, the plan for the rest, with the same urgent
-  list, is the other batches, unchanged and in order.
-- **Urgent segments.** Each batch that comes before an urgent segment's is full of urgent ones, or holds an
-  urgent neighbor of it. If those that are due can come out together, they're all in batch 1. While any is
-  due, segments take their turns even without spares. If none is, a plan with spares is unchanged.
+  take it in its turn. If any whole batches are no longer due, the plan for the rest, with the same spares
+  and urgent list, is the other batches, unchanged and in order.
+- **Urgent segments.** An urgent segment waits for a batch only if that batch uses every spare on urgent
+  segments, or holds an urgent neighbor of it. So if those that are due can come out together, they're all
+  in batch 1. While an urgent segment is due, the rest follow by the order and rule of `--spares`, even
+  without that option. If none is due, the list doesn't change a plan with `--spares`.
 - **The log.** If a log is accepted, each word outside its comment lines names a segment that's due, and
-  just those segments are returned. Marking them clean changes no other segment. An urgent list is read
+  no other segment is read from it. Marking them clean changes no other segment. An urgent list is read
   the same way, but may name any segment of the mirror.
 - **The report's parts.** The honeycomb that's made for drawing has just the merged segments and marks. The
   searches for "Clean in ..." and "Not seen in any map" find the right segments, and sorting a list loses
   and repeats none. In any view, the number that's worked out for a segment is its batch's.
 - **No partial plan.** The report isn't printed unless every map was read and merged, any log and urgent
   list were accepted, and the map was saved if that was asked for.
-- **Saving.** Nothing is saved unless the maps and any log and urgent list were accepted. Files are only
-  written by the library's call that saves under a free name. The face that's worked out for the saved map
-  agrees with every map that states one, and there's none just if no map does.
+- **Saving.** Nothing is saved unless the maps and any log and urgent list were accepted. The program only
+  ever asks to create a new file, never to replace or remove one. If any map states a face, one is worked
+  out for the saved map, and it agrees with them all. Otherwise there's none.
 
 The proofs stop before the text of the report and of the saved map. These are only tested:
 
 - Putting those parts together: turning and drawing the pictures, the lists, the counts, and the words and
   positions in a refusal. Whole runs on random mirrors of up to 91 segments are compared byte for byte
   with a separate model (src/model.tests), in every view, with holes, partial maps, crews' slips, spares,
-  logs and urgent lists. That checks the picture's numbers against the lists below it.
+  logs and urgent lists. That checks the picture's numbers against the lists below it, and which segments
+  are shown as "Urgent, but not due".
 - What a saved map holds, and that reading it alone gives the same honeycomb, coordinates and batches.
 - That an urgent list doesn't change a saved map, and that without `--spares`, a list with no segment due
   moves none to another batch.
-- That saving replaces nothing and leaves no part of a map, with a full or failing disk, a kill, a power
-  cut or another run that saves at the same time.
+- That saving replaces nothing and leaves no part of a map in FILE, with a full or failing disk, a kill, a
+  power cut or another run that saves at the same time. The tests miss one thing: a save that's interrupted
+  can leave part of the map in a hidden file beside FILE (see REVIEWS.md).
 - That a well written log or urgent list is accepted, that an entry has to be spelled as in the report, and
   that a refusal names the first fault.
 - That `--spares` takes at most two batches more than the fewest, when nothing is urgent.
@@ -258,7 +262,9 @@ The proofs stop before the text of the report and of the saved map. These are on
   them.
 - Which lines are taken for `face:` and `segments:` lines, and that adding true ones leaves the rest of a
   file read or refused as before, and every byte of the report the same.
-- That the command line's files and options reach the proved code as given.
+- That the command line's files and options reach the proved code as given, and that each proved step's
+  answer reaches the next. That includes marking the log's segments clean before the plan is made or the
+  map is saved, and planning with the spares and the urgent list that were given.
 - That the order of the later maps, and the sides they were made from, don't move a segment to another
   batch.
 - That a run finishes and doesn't crash, on mirrors of up to a million segments. Arithmetic is checked as
