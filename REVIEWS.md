@@ -27,3 +27,20 @@ Each of these exits with 0. `map.txt` is `"  *A  .   *\n.   *   .   *B\n  *C  ? 
 5. **Is the count check enough?** Two kinds of damage pass it:
    - A lost indent, as in pasting. Take the four spaces off the first row of `"segments: 9\n    .   *\n  .A  .B  *\n.   .C  .   .\n"`, and two real neighbors share batch 1.
    - A file that's cut just before a mark on its last segment. Save `"*   .B  .\n  .C  .D  *A\n"` and drop the last two bytes. The coordinates then start at B, so an urgent `(0,0)` is shown as not due.
+
+## 2027-01-07, at 97aa1d1
+
+No new bug. The code is as it was at 21f6b12, so that review's bug and questions still stand.
+
+### What I tried
+- 300 runs of eight days each, on mirrors of up to 810 segments. Each day's saved map was the next day's first, with fresh partial surveys, logs of whole and partial batches, and one urgent list. What was due never drifted from a record of my own, and no batch held neighbors.
+- About 21,000 single slips in examples/front.txt and examples/rear.txt, and 1,800 in a log: a byte lost, added or changed, or a line lost, doubled or moved. None crashed. Each was refused, changed nothing, or was read as it was written. A row of the first map that's shifted or swapped can still pass, as in question 5 above, even beside rear.txt.
+- Saving to the longest names, through a linked folder and `..`, with closed standard streams, under other umasks, and beside look-alike hidden files. Also a name that's taken in mid-save, and a second save behind a suspended one, which waits and says why. Nothing was replaced or lost.
+- A map replaced or rewritten during 1,000 runs, lists from slow pipes, files joined with `cat`, a file of one kind given as another, and control characters in a file's name.
+- A million segments as two rows or as one column, twenty such maps at once, a million empty rows, and a list of five million entries. Each took under three seconds.
+
+### For the owner to decide
+1. **Should a log be able to hide dirt that came after it?** Monday's map is `"face: front\nsegments: 7\n  .A  .B\n.   .C  *\n  .   .\n"`, and the log has `(1,1)`. Oil drips there again, so Wednesday's map is the same, and the urgent list has `(1,1)`. `mon wed --cleaned log --urgent oil` ends with "No segment is due for cleaning", and `--save` stores it as clean. The report does list it as cleaned, and as urgent but not due. README.md says that the log wins, and not to mix maps from before and after a cleaning, but it also offers keeping one log for days.
+2. **Should a saved map state a face that nothing checked?** The first map is `"  .A  .B\n.   .C  .\n  .   .\n"`, from the front, with no face line. A crew underneath swaps A and B, and writes those same rows under `face: rear`. The saved map then says `face: rear`, which is false, and the slip outlives that day. Beside it, the true `"face: rear\n  .B  .A\n*   .C  .\n  .   .\n"` is refused. The same map with A and B swapped again is accepted, and the plan takes out (-1,1) for (1,1).
+3. **Should README.md advise marks at three different distances from each other?** Evenly spaced marks can be lettered from the wrong corner, and the face and the count don't expose it. The first map is `"face: front\nsegments: 7\n  .A  .\n.   .   .B\n  .C  .\n"`. A crew on the same side writes `"face: front\nsegments: 7\n  .C  *\n.   .   .A\n  .B  .\n"`. That passes as a turn, with exit 0, and the plan takes out (-1,1) for (1,0). The spec has crews starting from different sides, and README.md only asks for three marks that aren't in a line.
+4. **Should an urgent list with no entries get a warning?** `"# Oil from the crane: (0,4)\n"` is all comment. With `--spares 2` and the two example maps, it exits with 0 and leaves (0,4) in the last batch. Nothing in a report says which due segments were taken as urgent, so the crew has no sign that its list wasn't used.
