@@ -34,9 +34,16 @@ const rear = """
 
 const small = "  .A  *B\n*   .C  ?\n  .   .\n"
 
+const oily = "  *A  .   *\n.   *   .   *B\n  *C  ?   *\n"
+
 // Runs a test's commands on a machine that has the maps above.
 fn with_tool(scene: fn()) {
-  files: [(Str, [u8])] = [("front.txt", front), ("rear.txt", rear), ("small.txt", small)]
+  files: [(Str, [u8])] = [
+    ("front.txt", front),
+    ("rear.txt", rear),
+    ("small.txt", small),
+    ("map.txt", oily),
+  ]
   scenarios.run(main.main, autostart: false, files: files, scene)
 }
 
@@ -370,4 +377,59 @@ test "of two runs that save to one name at once, only one does" with scenarios {
   with_tool(
     () => scenarios.check_concurrent("--save next.txt front.txt", "--save next.txt small.txt")
   )
+}
+
+test "every log counts, and a segment that's in two counts once" with scenarios {
+  expected = """
+    Maps
+      map.txt: as drawn
+
+    Honeycomb, as drawn: 7 clean (.), 2 dirty (*), 1 not seen (?)
+
+      .A  .   *
+    .   .   .   .B
+      .C  ?   *
+
+    Cleaned since the maps were made: 4 segments
+      (0,0) (0,1) (2,1) (-1,2)
+    Not seen in any map: 1 segment
+      (0,2)
+
+    Cleaning batches
+
+      .A  .   1
+    .   .   .   .B
+      .C  ?   1
+
+    Batch 1: 2 segments
+      (2,0) (1,2)
+
+    """
+  with_tool(() => {
+    write_file("mon.log", "(0,0) (-1,2)")
+    write_file("tue.log", "# Tuesday\n(0,1) (2,1) (0,0)\n")
+    write_file("none.log", "")
+    logs = "--cleaned mon.log --cleaned tue.log --cleaned none.log"
+    expect run_command("map.txt --spares 1 --spares 2 {logs} --save next.txt")
+      == CommandResult { stdout: expected }
+    expect read_file("next.txt") == "segments: 10\n  .A  .   *\n.   .   .   .B\n  .C  ?   *\n"
+  })
+}
+
+test "a second --save is a wrong command line, and nothing is saved" with scenarios {
+  with_tool(() => {
+    result = run_command("{each("map.txt", "missing.txt")} --save a --save {each("b", "a")}")
+    expect result.exit_code == 2 and result.stdout == "" and result.stderr.contains("--save")
+    expect read_file("a") is none and read_file("b") is none
+  })
+}
+
+test "a refused log is named ahead of a later log or a list that can't be read" with scenarios {
+  with_tool(() => {
+    write_file("mon.log", "(0,0)\n")
+    write_file("tue.log", "(0,0)\n(1,0)\n")
+    logs = "--cleaned mon.log --cleaned tue.log --cleaned gone.log"
+    expect run_command("map.txt --urgent missing.txt {logs}")
+      == failure(1, "tue.log: line 2: (1,0) is not due for cleaning")
+  })
 }

@@ -247,3 +247,38 @@ test "a fault in the maps or the log comes before any in the list" with scenario
     }
   })
 }
+
+test "the segments of two lists all start batch 1" with scenarios {
+  expected = """
+    Maps
+      map.txt: as drawn
+
+    Honeycomb, as drawn: 3 clean (.), 6 dirty (*), 1 not seen (?)
+
+      *A  .   *
+    .   *   .   *B
+      *C  ?   *
+
+    Not seen in any map: 1 segment
+      (0,2)
+
+    Cleaning batches
+
+      2A  .   1
+    .   3   .   3B
+      2C  ?   1
+
+    Batch 1: 2 segments
+      (2,0) (1,2)
+    Batch 2: 2 segments
+      (0,0) (-1,2)
+    Batch 3: 2 segments
+      (0,1) (2,1)
+
+    """
+  with_list("(1,2)\n", () => {
+    write_file("more.txt", "(2,0)\n")
+    expect run_command("map.txt --spares 2 --urgent oil.txt --urgent more.txt")
+      == CommandResult { stdout: expected }
+  })
+}
