@@ -433,3 +433,38 @@ test "a refused log is named ahead of a later log or a list that can't be read" 
       == failure(1, "tue.log: line 2: (1,0) is not due for cleaning")
   })
 }
+
+type Contents = good | misspelled | off_mirror | missing
+type Listed { is_log: Bool, contents: Contents }
+
+test "the first fault is named, among the logs as given and then the lists" (files: [Listed; 4])
+    with scenarios {
+  with_tool(() => {
+    var options = "", log_faults = List<CommandResult>(), list_faults = List<CommandResult>()
+    for i, file in files {
+      name = "file{i}"
+      options.add(if file.is_log { " --cleaned {name}" } else { " --urgent {name}" })
+      edit faults = if file.is_log { log_faults } else { list_faults }
+      match file.contents {
+        :good => write_file(name, "(0,0)")
+        :misspelled => {
+          write_file(name, "(0, 0)")
+          advice = "expected entries as the report prints them, such as (-1,2)"
+          faults.push(failure(1, "{name}: line 1: {advice}"))
+        }
+        :off_mirror => {
+          write_file(name, "(0,0)\n(9,9)")
+          faults.push(failure(1, "{name}: line 2: the mirror has no segment at (9,9)"))
+        }
+        :missing => faults.push(failure(2, "{name}: no such file or folder"))
+      }
+    }
+
+    result = run_command("map.txt --save next.txt{options}")
+    if (log_faults + list_faults).first() is some(fault) {
+      expect result == fault and read_file("next.txt") is none
+    } else {
+      expect result.exit_code == 0
+    }
+  })
+}

@@ -248,3 +248,41 @@ test "with an urgent list, a drawn survey gets the model's report and the same s
     expect again.cut_text("Cleaning batches").1 == result.stdout.cut_text("Cleaning batches").1
   })
 }
+
+// Spreads a log or an urgent list over files that may overlap or be empty. Returns their options.
+fn write_split(edit rng: Rng, option: Str, spots: [Spot]) -> List<Text> {
+  var parts = List.filled(rng.between(2, 4), List<Spot>())
+  for at in spots {
+    for _ in 0..rng.between(1, 2) { parts[rng.below(parts.size)].push(at) }
+  }
+
+  for i, part in parts { write_list(edit rng, "{option}{i}", part) }
+  List.filled_by(parts.size, i => "--{option} {option}{i}")
+}
+
+test "splitting a log or an urgent list changes neither the batches nor the saved map" (seed: u64)
+    with scenarios {
+  set_time_limit(120s)
+  var rng = random.new(seed)
+  sheets = any_sheets(edit rng)
+  view = any_side(edit rng)
+  spares_option = if rng.chance(0.5) { "--spares {rng.between(1, 8)}" } else { "" }
+  survey = model.survey(sheets) catch _ { return }
+  cleaned = survey.due().filter(_ => rng.chance(0.3))
+  urgent = survey.spots().filter(_ => rng.chance(0.3))
+  scenarios.run(main.main, autostart: false, () => {
+    write_list(edit rng, "log", cleaned)
+    write_list(edit rng, "oil", urgent)
+    whole = run_on(sheets, view, "{spares_option} --cleaned log --urgent oil --save whole")
+
+    var options = write_split(edit rng, "cleaned", cleaned)
+    options += write_split(edit rng, "urgent", urgent)
+    rng.shuffle(edit options)
+    split = run_on(sheets, view, "{spares_option} {options.join(" ")} --save split")
+
+    expect whole.exit_code == 0 and split.exit_code == 0
+    expect split.stdout.cut_text("Cleaning batches").1
+      == whole.stdout.cut_text("Cleaning batches").1
+    expect read_file("split") == read_file("whole")
+  })
+}
