@@ -47,15 +47,18 @@ Each line under "Maps" says what was done to that map to line it up with the fir
 drawn 60 degrees clockwise from the first is "turned 300 degrees clockwise".
 
 The pictures are drawn as the first map is. For a crew that stands elsewhere, `--flip` swaps left and
-right, and `--turn N` then turns them clockwise by N times sixty degrees. If an option is repeated, the
-last one counts.
+right, and `--turn N` then turns them clockwise by N times sixty degrees.
+
+Every `--cleaned` and `--urgent` counts, and a second `--save` is a wrong command line. If any other
+option is repeated, the last one counts.
 
 Coordinates `(q,r)` start at the mark that's first in the alphabet. In the first map, q counts steps to
 the right, and r counts steps down and to the right. The options don't change them.
 
 The exit code is 1 if a map, a log or an urgent list is refused, and then nothing is printed but the
 reason. It's 2 for a wrong command line, a file that can't be read or saved, or output that can't be
-written.
+written. Only the first fault is named, and a file that can't be read counts as one. The maps come first,
+then the logs as given, then the urgent lists as given.
 
 ## Working a day at a time
 
@@ -67,7 +70,7 @@ Three options help with that, alone or together:
 - `--cleaned LOG` reads a file of the segments that were cleaned since the maps were made. They count as
   clean, whatever the maps show. Write them as the report prints them, with white space between, and put
   any comments on lines of their own. The log is refused if it holds anything else, or a segment that
-  isn't due.
+  the maps don't show as due. There may be several logs, and a segment that's in more than one counts once.
 - `--save FILE` also writes the updated honeycomb as a map, with its count, and its face if any map states
   one. It's drawn as the first map is, whatever `--flip` and `--turn` say. FILE mustn't exist yet.
 
@@ -108,7 +111,7 @@ That report ends with:
     No segment is due for cleaning.
 
 A saved map takes the place of the maps and the log that it came from. If you'd rather keep the old maps,
-add each day's work to the one log, since a run reads only one.
+add each day's work to one log, or give a `--cleaned` for each day's.
 
 These options have limits:
 
@@ -143,6 +146,7 @@ That report has:
   then take their turns by that same order and rule, ahead of all the others. The report doesn't warn of it.
 - **The option may cost extra batches,** with or without `--spares`, and beyond the two that `--spares` may
   cost. If no listed segment is due, the batches are as they'd be without it.
+- There may be several lists, and a segment that's in more than one counts once.
 - One list can serve for days. An entry that's clean, not seen or logged as cleaned doesn't become due, and
   is shown under "Urgent, but not due". A list is refused if it's badly written or has an entry that's off
   the mirror. Its coordinates belong to the first map, as a log's do.

@@ -115,3 +115,13 @@ pub fn parse(text: [u8], conditions: Map<Hex, Condition>, kind: Kind) -> Set<Hex
 
   listed
 }
+
+pub fn combine(lists: [Set<Hex>]) -> Set<Hex> {
+  claim every at: Hex {
+    result.has(at) == any listed in lists { listed.has(at) }
+  }
+
+  var all = Set<Hex>()
+  for listed in lists { all.add_all(listed) }
+  all
+}

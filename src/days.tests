@@ -418,9 +418,24 @@ test "every log counts, and a segment that's in two counts once" with scenarios 
 
 test "a second --save is a wrong command line, and nothing is saved" with scenarios {
   with_tool(() => {
-    result = run_command("{each("map.txt", "missing.txt")} --save a --save {each("b", "a")}")
+    second = each("--save b", "--save=b", "--save a")
+    result = run_command("{each("map.txt", "missing.txt")} --save a {second}")
     expect result.exit_code == 2 and result.stdout == "" and result.stderr.contains("--save")
     expect read_file("a") is none and read_file("b") is none
+  })
+}
+
+test "a file that's named --save isn't a second --save" with scenarios {
+  with_tool(() => {
+    expect run_command("map.txt --save=--save").exit_code == 0
+    expect run_command("--save next.txt -- --save").exit_code == 0
+  })
+}
+
+test "for an option that names no file, the last one counts" with scenarios {
+  with_tool(() => {
+    expect run_command("map.txt --flip --turn 1 --spares 1 --flip --turn 2 --spares 2")
+      == run_command("map.txt --flip --turn 2 --spares 2")
   })
 }
 

@@ -14,12 +14,12 @@ import ./report
 // The first map shows every segment and every reference mark.
 data Options {
   maps: Files,
-  flip: Bool,             // draw the honeycomb with left and right swapped, as from the other face
-  turn: Turns = 0,        // then turn it clockwise by N sixths of a circle
+  flip: Bool,  // draw the honeycomb with left and right swapped, as from the other face
+  turn: Turns = 0,  // then turn it clockwise by N sixths of a circle
   spares: SparesOption?,  // put at most N segments in a batch
-  cleaned: cli.File?,     // a file of the segments that were cleaned since the maps were made
-  urgent: cli.File?,      // a file of the segments to take out first
-  save: cli.File?,        // also write the updated honeycomb to a new file, as a map
+  cleaned: List<cli.File>,  // a file of segments cleaned since the maps were made
+  urgent: List<cli.File>,  // a file of segments to take out first
+  save: cli.File?,  // also write the updated honeycomb to a new file, as a map
 }
 
 Options is cli.Cli {
@@ -47,6 +47,14 @@ SparesOption is Shown, FromText {
     // No batch can reach the largest Int, so any larger number gives the same plan.
     SparesOption { count: try Spares.of(digits.parse_digits(10) else Int.max_value()) }
   }
+}
+
+// `cli.read` keeps only the last --save, and if that were a list, the help would say that it can be
+// repeated. It never takes such a word as another option's value, so the words can be counted.
+fn is_save_repeated() -> Bool {
+  words = Env.args()
+  options_end = words.find_where(word => word == "--") else words.size
+  words[..options_end].count(word => word == "--save" or word.starts_with("--save=")) > 1
 }
 
 type Failure = refused(LogLine) | io_failed(LogLine)
@@ -89,6 +97,11 @@ fn explain(refusal: Refusal, drawings: [Drawing], names: [Text]) -> Text {
   }
 }
 
+spec fn has_read_every_list(options: Options) -> Bool {
+  (every file in options.cleaned { read_list(file, kind: :cleaned) returned _ })
+    and every file in options.urgent { read_list(file, kind: :urgent) returned _ }
+}
+
 fn run(options: Options) {
   // A crew never gets a plan that leaves out a map which was refused or couldn't be read.
   claim before io.with_stdout(_) {
@@ -97,21 +110,12 @@ fn run(options: Options) {
 
   claim before mirror.reconcile(all) { all.size == options.maps.size }
 
-  // Nor one that leaves out its log or its urgent list.
-  claim before io.with_stdout(_) {
-    options.cleaned is none or read_list(kind: :cleaned) returned _
-  }
-
-  claim before io.with_stdout(_) {
-    options.urgent is none or read_list(kind: :urgent) returned _
-  }
+  // Nor one that leaves out any of its logs or urgent lists.
+  claim before io.with_stdout(_) { has_read_every_list(options) }
 
   // The same goes for a saved map.
   claim before io.save_new(_, _, _) {
-    read_map never failed
-      and mirror.reconcile returned _
-      and (options.cleaned is none or read_list(kind: :cleaned) returned _)
-      and (options.urgent is none or read_list(kind: :urgent) returned _)
+    read_map never failed and mirror.reconcile returned _ and has_read_every_list(options)
   }
 
   // A report shows that the map was saved, if that was asked for.
@@ -128,14 +132,13 @@ fn run(options: Options) {
     fail Failure.refused("{options.maps[refusal.map_index]}: {system.unquoted_line(reason)}")
   }
 
-  cleaned = if options.cleaned is some(file) {
-    read_list(file, merged, :cleaned)
-  } else {
-    Set<Hex>()
-  }
-
+  // No segment is marked clean until all the logs are read, since a later one may list it again.
+  logs = options.cleaned.map(file => read_list(file, merged, :cleaned))
+  cleaned = cleaning_log.combine(logs)
   merged.mark_clean(cleaned)
-  urgent = if options.urgent is some(file) { read_list(file, merged, :urgent) } else { Set<Hex>() }
+
+  lists = options.urgent.map(file => read_list(file, merged, :urgent))
+  urgent = cleaning_log.combine(lists)
 
   if options.save is some(file) {
     save_map(file, Honeycomb { ..merged.honeycomb(), face: merged.face(maps) })
@@ -156,6 +159,10 @@ fn main() -> u8 {
   claim never uses files except [io.read, io.save_new]
 
   options = cli.read<Options>("honeycomb") catch e { return cli.report(e) }
+  if is_save_repeated() {
+    return cli.report(cli.invalid("honeycomb", "--save may be given only once"))
+  }
+
   run(options) catch failure {
     return match failure {
       :refused(message) => io.report(1, "honeycomb: {message}")
