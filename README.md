@@ -111,7 +111,21 @@ That report ends with:
     No segment is due for cleaning.
 
 A saved map takes the place of the maps and the log that it came from. If you'd rather keep the old maps,
-add each day's work to one log, or give a `--cleaned` for each day's.
+add each day's work to one log, or give a `--cleaned` for each day's. But do that only until there's a new
+survey, because **an old log hides new dirt.** Maps have no dates, so a logged segment counts as clean even
+if a newer map shows it dirty again, or it's urgent. It gets no batch, and `--save` stores it as clean.
+
+On Wednesday, a survey finds oil on (1,1), which is in Monday's log. The safe way is to save from the old
+maps and logs alone, and then give that map first, with the new survey and no old log:
+
+    tmp/honeycomb --cleaned examples/monday.log --cleaned examples/tuesday.log \
+      --save tmp/cleaned.txt examples/front.txt examples/rear.txt
+    tmp/honeycomb --spares 2 tmp/cleaned.txt examples/wednesday.txt
+
+The segment is then due again:
+
+    Batch 1: 1 segment
+      (1,1)
 
 These options have limits:
 

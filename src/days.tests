@@ -483,3 +483,43 @@ test "the first fault is named, among the logs as given and then the lists" (fil
     }
   })
 }
+
+test "an old log hides new oil, but a map that's saved from it doesn't" with scenarios {
+  expected = """
+    Maps
+      next.txt: as drawn
+      wed.txt: as drawn
+
+    Honeycomb, as drawn: 7 clean (.), 3 dirty (*), 0 not seen (?)
+
+      .A  .   *
+    .   .   .   *B
+      .C  .   *
+
+    Clean in next.txt, but dirty in another map: 1 segment
+      (2,1)
+
+    Cleaning batches
+
+      .A  .   2
+    .   .   .   1B
+      .C  .   2
+
+    Batch 1: 1 segment
+      (2,1)
+    Batch 2: 2 segments
+      (2,0) (1,2)
+
+    """
+  with_tool(() => {
+    write_file("old.log", "(0,0) (-1,2) (0,1) (2,1)\n")
+    write_file("wed.txt", "  .A  .   *\n.   .   .   *B\n  .C  .   *\n")
+    write_file("oil.txt", "(2,1)\n")
+    expect run_command("map.txt wed.txt --cleaned old.log --urgent oil.txt").stdout
+      .contains("Urgent, but not due: 1 segment\n  (2,1)\n")
+
+    expect run_command("map.txt --cleaned old.log --save next.txt").exit_code == 0
+    expect run_command("next.txt wed.txt --spares 2 --urgent oil.txt")
+      == CommandResult { stdout: expected }
+  })
+}
