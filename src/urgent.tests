@@ -282,3 +282,36 @@ test "the segments of two lists all start batch 1" with scenarios {
       == CommandResult { stdout: expected }
   })
 }
+
+test "an urgent segment that misses batch 1 is listed as waiting" with scenarios {
+  expected = """
+    Maps
+      map.txt: as drawn
+
+    Honeycomb, as drawn: 3 clean (.), 6 dirty (*), 1 not seen (?)
+
+      *A  .   *
+    .   *   .   *B
+      *C  ?   *
+
+    Not seen in any map: 1 segment
+      (0,2)
+    Urgent, but waits for batch 2: 1 segment
+      (0,1)
+
+    Cleaning batches
+
+      1A  .   2
+    .   2   .   1B
+      1C  ?   2
+
+    Batch 1: 3 segments
+      (0,0) (2,1) (-1,2)
+    Batch 2: 3 segments
+      (2,0) (0,1) (1,2)
+
+    """
+  with_list("(0,0) (0,1)\n", () => {
+    expect run_command("map.txt --urgent oil.txt") == CommandResult { stdout: expected }
+  })
+}
