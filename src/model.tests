@@ -292,6 +292,11 @@ pub fn Survey.report(self, plan: [List<Spot>], view: Side) -> Text {
   text.add("{picture(seen_from(@cells, view))}\n")
 
   lists.add(listing("Not seen in any map", unseen))
+  for i in 1..plan.size {
+    waiting = plan[i].filter(at => @urgent.has(at))
+    lists.add(listing("Urgent, but waits for batch {i + 1}", waiting))
+  }
+
   not_due = @spots().filter(at => @urgent.has(at) and not due.has(at))
   lists.add(listing("Urgent, but not due", not_due))
   if not lists.is_empty() { text.add("{lists}\n") }

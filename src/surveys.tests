@@ -214,6 +214,29 @@ test "after a log, a drawn survey gets the model's report and saved map" (seed: 
   })
 }
 
+// Returns the headings of the batches and the "Urgent" lists that have this segment.
+fn headings_over(report: Str, at: Spot) -> List<Text> {
+  var found = List<Text>(), heading = ""
+  for line in report.lines() {
+    if not line.starts_with(" ") { heading = line.cut(':').0 }
+    for word in line.words() {
+      if word == at.name() { found.push(heading) }
+    }
+  }
+
+  found.filter(each => each.starts_with("Batch") or each.starts_with("Urgent"))
+}
+
+// Whether a crew that cleans batch 1 has either cleaned this urgent segment, or been told why not.
+fn is_accounted_for(report: Str, at: Spot) -> Bool {
+  match headings_over(report, at) {
+    ["Batch 1"] | ["Urgent, but not due"] => true
+    [notice, batch] =>
+      batch != "Batch 1" and notice == "Urgent, but waits for {batch.lower_ascii()}"
+    else => false
+  }
+}
+
 test "with an urgent list, a drawn survey gets the model's report and the same saved map" (
   seed: u64,
 ) with scenarios {
@@ -233,6 +256,8 @@ test "with an urgent list, a drawn survey gets the model's report and the same s
     write_list(edit rng, "oil", urgent)
     usual = run_on(sheets, view, "{spares_option} --cleaned log --save usual")
     result = run_on(sheets, view, "{spares_option} --cleaned log --save next --urgent oil")
+    for at in urgent { expect is_accounted_for(result.stdout, at) }
+
     plan = if survey.due().any(at => urgent.has(at)) {
       survey.plan_for(spares else survey.due().size)
     } else if spares is some(count) {
