@@ -1,7 +1,7 @@
 # Notes
 
 ## Open questions about the spec
-- What should happen when the urgent segments can't all be in batch 1, because some are neighbors or there are more than the spares? The ticket says to start batch 1 with them, but rule 5 forbids that, and is kept. For now they take their turns ahead of all the others, by the order and rule of `--spares`, so those that don't fit go to the earliest later batch that can take them. The list isn't refused, and the report adds no warning.
+None.
 
 ## Rules that must always hold
 1. Six turns of sixty degrees, or two identical flips, restore a map exactly.
@@ -19,6 +19,7 @@
 13. No urgent segment waits for the sake of one that isn't urgent.
 14. An urgent list never changes which segments are due, or what a saved map holds.
 15. Splitting a log or an urgent list over several files, in any order, never changes the batches or the saved map.
+16. Every urgent segment is in batch 1, or is listed once, as waiting for its batch or as not due.
 
 ## Other rules
 - Without `--spares`, a batch has no size limit, and batches aren't evened out. Unless an urgent segment is due, the plan then has as few batches as possible for what's still due, so a log may regroup the rest.

@@ -157,7 +157,9 @@ That report has:
 - The listed segments that are due start batch 1. The others then take their turns by the order and rule
   of `--spares`, and may join batch 1 too. Without `--spares`, a batch has no limit on its size.
 - **Urgent segments can't all be in batch 1 if some are neighbors, or if they outnumber the spares.** They
-  then take their turns by that same order and rule, ahead of all the others. The report doesn't warn of it.
+  then take their turns by that same order and rule, ahead of all the others. The report lists those in
+  each later batch, under a heading such as "Urgent, but waits for batch 2". These lists are in batch order,
+  just ahead of "Urgent, but not due".
 - **The option may cost extra batches,** with or without `--spares`, and beyond the two that `--spares` may
   cost. If no listed segment is due, the batches are as they'd be without it.
 - There may be several lists, and a segment that's in more than one counts once.

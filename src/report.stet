@@ -53,11 +53,55 @@ fn honeycomb_section(merged: Mirror, view: Orientation) -> Text {
     + drawing.draw(whole.oriented(view))
 }
 
+// The urgent segments that are left once batch 1 is done. `waiting` has them by batch number.
+data Outstanding { waiting: Map<Int, Set<Hex>>, not_due: Set<Hex> }
+
+spec fn waits_for(waiting: Map<Int, Set<Hex>>, at: Hex, number: Int) -> Bool {
+  waiting.get(number) is some(places) and places.has(at)
+}
+
+fn find_outstanding(merged: Mirror, plan: [Set<Hex>], urgent: Set<Hex>) -> Outstanding {
+  proved require every at: Hex {
+    times_removed(plan, at) == if merged.conditions.get(at) == :dirty { 1 } else { 0 }
+  }
+
+  // A segment is listed for a later batch exactly if it's urgent, and is in that batch.
+  claim every number, places in result.waiting {
+    2 <= number <= plan.size and not places.is_empty()
+  }
+
+  claim every i in 1..plan.size {
+    every at: Hex {
+      waits_for(result.waiting, at, i + 1) == (urgent.has(at) and plan[i].has(at))
+    }
+  }
+
+  // So that none goes unmentioned or is listed twice, "not due" has just those that get no batch.
+  claim every at: Hex {
+    result.not_due.has(at) == (urgent.has(at) and times_removed(plan, at) == 0)
+  }
+
+  var waiting = Map<Int, Set<Hex>>()
+  for i in 1..plan.size {
+    invariant every number, places in waiting { 2 <= number <= i and not places.is_empty() }
+    invariant every j in 1..i {
+      every at: Hex {
+        waits_for(waiting, at, j + 1) == (urgent.has(at) and plan[j].has(at))
+      }
+    }
+
+    places = plan[i].filter(at => urgent.has(at))
+    if not places.is_empty() { waiting[i + 1] = places }
+  }
+
+  Outstanding { waiting, not_due: urgent.filter(at => merged.conditions[at] != :dirty) }
+}
+
 // Lists what was cleaned, and what the crew may want to look at again. It may be empty.
 fn lists_section(
   merged: Mirror,
   cleaned: Set<Hex>,
-  urgent: Set<Hex>,
+  urgent: Outstanding,
   maps: [Honeycomb],
   names: [Text],
 ) -> Text {
@@ -76,8 +120,11 @@ fn lists_section(
   unseen = merged.places_that_are(:unseen)
   if not unseen.is_empty() { text.add(listing("Not seen in any map", unseen)) }
 
-  not_due = urgent.filter(at => merged.conditions[at] != :dirty)
-  if not not_due.is_empty() { text.add(listing("Urgent, but not due", not_due)) }
+  for number, places in urgent.waiting {
+    text.add(listing("Urgent, but waits for batch {number}", places))
+  }
+
+  if not urgent.not_due.is_empty() { text.add(listing("Urgent, but not due", urgent.not_due)) }
   text
 }
 
@@ -134,8 +181,9 @@ fn numbers_for(plan: [Set<Hex>], view: Orientation) -> Map<Hex, Int> {
   numbers
 }
 
-fn batches_section(merged: Mirror, spares: Spares?, urgent: Set<Hex>, view: Orientation) -> Text {
-  plan = merged.cleaning_batches(spares, urgent)
+fn batches_section(merged: Mirror, plan: [Set<Hex>], view: Orientation) -> Text {
+  proved require every at: Hex { times_removed(plan, at) <= 1 }
+
   if plan.is_empty() { return "No segment is due for cleaning.\n" }
 
   var listings = ""
@@ -158,11 +206,12 @@ pub fn write(
 ) -> Text {
   require maps.size == merged.placements.size and names.size == maps.size
 
+  plan = merged.cleaning_batches(spares, urgent)
   sections = [
     maps_section(merged, names),
     honeycomb_section(merged, view),
-    lists_section(merged, cleaned, urgent, maps, names),
-    batches_section(merged, spares, urgent, view),
+    lists_section(merged, cleaned, find_outstanding(merged, plan, urgent), maps, names),
+    batches_section(merged, plan, view),
   ]
 
   sections.filter(section => not section.is_empty()).join("\n")

@@ -98,6 +98,10 @@ entries 1 166753 < out | LC_ALL=C sort > first
 awk '{ for (i = 1; i <= NF; i++) print $i }' oil | LC_ALL=C sort | cmp - first
 [ "$(entries 166754 1000519 < out | wc -l)" -eq 333507 ]
 
+# All but the first of those batches are also listed as waiting.
+sed -n '/^Batch 2:/,/^Batch 166754:/p' out | sed '$d' > waiting
+sed -n '/^Urgent, but/,/^$/p' out | sed '$d; s/^Urgent, but waits for batch/Batch/' | cmp - waiting
+
 # Saving doesn't follow a link, write to a device or make a folder.
 ln -s nowhere link
 for name in link /dev/null nowhere/next; do
