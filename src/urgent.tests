@@ -315,3 +315,79 @@ test "an urgent segment that misses batch 1 is listed as waiting" with scenarios
     expect run_command("map.txt --urgent oil.txt") == CommandResult { stdout: expected }
   })
 }
+
+test "a list that's all comment is accepted, and is said to have no entries" with scenarios {
+  expected = """
+    Maps
+      map.txt: as drawn
+
+    Honeycomb, as drawn: 4 clean (.), 6 dirty (*), 0 not seen (?)
+
+      *A  .   *
+    .   *   .   *B
+      *C  .   *
+
+    The urgent list oil.txt has no entries.
+
+    Cleaning batches
+
+      1A  .   3
+    .   2   .   2B
+      1C  .   3
+
+    Batch 1: 2 segments
+      (0,0) (-1,2)
+    Batch 2: 2 segments
+      (0,1) (2,1)
+    Batch 3: 2 segments
+      (2,0) (1,2)
+
+    """
+  with_list("# Oil from the crane: (1,2)\n", () => {
+    write_file("map.txt", map.replace("?", "."))
+    expect run_command("map.txt --spares 2 --urgent oil.txt") == CommandResult { stdout: expected }
+  })
+}
+
+test "those that wait come first, then those that aren't due, then empty lists" with scenarios {
+  expected = """
+    Maps
+      map.txt: as drawn
+
+    Honeycomb, flipped: 3 clean (.), 6 dirty (*), 1 not seen (?)
+
+      *   .   *A
+    *B  .   *   .
+      *   ?   *C
+
+    Not seen in any map: 1 segment
+      (0,2)
+    Urgent, but waits for batch 2: 2 segments
+      (2,0) (0,1)
+    Urgent, but waits for batch 3: 1 segment
+      (1,2)
+    Urgent, but not due: 1 segment
+      (1,0)
+    The urgent list none.txt has no entries.
+
+    Cleaning batches
+
+      2   .   1A
+    1B  .   2   .
+      3   ?   3C
+
+    Batch 1: 2 segments
+      (0,0) (2,1)
+    Batch 2: 2 segments
+      (2,0) (0,1)
+    Batch 3: 2 segments
+      (-1,2) (1,2)
+
+    """
+  with_list("(1,2) (0,1) (1,0)\n", () => {
+    write_file("none.txt", "")
+    write_file("more.txt", "(2,0) (2,1) (0,0) (0,1)\n")
+    lists = "--urgent none.txt --urgent oil.txt --urgent more.txt"
+    expect run_command("map.txt --spares 2 {lists} --flip") == CommandResult { stdout: expected }
+  })
+}
