@@ -158,6 +158,7 @@ pub type Survey {
   cells: List<Cell>,
   cleaned: List<Spot> = [],
   urgent: List<Spot> = [],
+  empty_lists: List<Text> = [],
 }
 
 pub fn survey(sheets: [Sheet]) -> Survey {
@@ -200,7 +201,11 @@ pub fn Survey.after_cleaning(self, log: [Spot]) -> Survey {
   }
 }
 
-pub fn Survey.with_urgent(self, list: [Spot]) -> Survey { Survey { ..self, urgent: copy list } }
+pub fn Survey.with_urgent(self, name: Str, list: [Spot]) -> Survey {
+  var next = Survey { ..self, urgent: @urgent + list }
+  if list.is_empty() { next.empty_lists.push(name) }
+  next
+}
 
 // Two batches are enough unless some ring has an odd length, and then two of its neighbors are
 // equally far from any segment of their patch.
@@ -299,6 +304,7 @@ pub fn Survey.report(self, plan: [List<Spot>], view: Side) -> Text {
 
   not_due = @spots().filter(at => @urgent.has(at) and not due.has(at))
   lists.add(listing("Urgent, but not due", not_due))
+  for name in @empty_lists { lists.add("The urgent list {name} has no entries.\n") }
   if not lists.is_empty() { text.add("{lists}\n") }
   if due.is_empty() { return text + "No segment is due for cleaning.\n" }
 

@@ -250,7 +250,7 @@ test "with an urgent list, a drawn survey gets the model's report and the same s
   cleaned = before.due().filter(_ => rng.chance(0.2))
   oil = one_of(edit rng, [0.02, 0.1, 0.5, 1.0])
   urgent = before.spots().filter(_ => rng.chance(oil))
-  survey = before.after_cleaning(cleaned).with_urgent(urgent)
+  survey = before.after_cleaning(cleaned).with_urgent("oil", urgent)
   scenarios.run(main.main, autostart: false, () => {
     write_list(edit rng, "log", cleaned)
     write_list(edit rng, "oil", urgent)
@@ -309,5 +309,34 @@ test "splitting a log or an urgent list changes neither the batches nor the save
     expect split.stdout.cut_text("Cleaning batches").1
       == whole.stdout.cut_text("Cleaning batches").1
     expect read_file("split") == read_file("whole")
+  })
+}
+
+test "with lists that may be empty or given twice, a drawn survey gets the model's report" (
+  seed: u64,
+) with scenarios {
+  set_time_limit(120s)
+  var rng = random.new(seed)
+  sheets = any_sheets(edit rng)
+  view = any_side(edit rng)
+  spares = rng.between(1, 8)
+  var survey = model.survey(sheets) catch _ { return }
+  lists = List.filled_by(3, _ => {
+    oil = one_of(edit rng, [0.0, 0.0, 0.1, 1.0])
+    survey.spots().filter(_ => rng.chance(oil))
+  })
+
+  var options = "--spares {spares} --cleaned log"
+  for _ in 0..rng.between(1, 5) {
+    i = rng.below(lists.size)
+    options.add(" --urgent oil{i}")
+    survey = survey.with_urgent("oil{i}", lists[i])
+  }
+
+  scenarios.run(main.main, autostart: false, () => {
+    write_file("log", "")
+    for i, list in lists { write_list(edit rng, "oil{i}", list) }
+    expect run_on(sheets, view, options)
+      == CommandResult { stdout: survey.report(survey.plan_for(spares), view) }
   })
 }
