@@ -163,6 +163,8 @@ That report has:
 - **The option may cost extra batches,** with or without `--spares`, and beyond the two that `--spares` may
   cost. If no listed segment is due, the batches are as they'd be without it.
 - There may be several lists, and a segment that's in more than one counts once.
+- A list may be empty, or all comment. Each time that such a list is given, the report has a line such as
+  "The urgent list oil.txt has no entries." These come in the order given, after any "Urgent, but not due".
 - One list can serve for days. An entry that's clean, not seen or logged as cleaned doesn't become due, and
   is shown under "Urgent, but not due". A list is refused if it's badly written or has an entry that's off
   the mirror. Its coordinates belong to the first map, as a log's do.

@@ -83,6 +83,8 @@ fn save_map(file: cli.File, map: Honeycomb) {
   }
 }
 
+fn name_of(file: cli.File) -> Text { printf.replace_control_chars(file.text()) }
+
 fn explain(refusal: Refusal, drawings: [Drawing], names: [Text]) -> Text {
   refused = drawings[refusal.map_index]
   match refusal.reason {
@@ -126,7 +128,7 @@ fn run(options: Options) {
 
   drawings = options.maps.map(file => read_map(file))
   maps = drawings.map(each => each.map)
-  names = options.maps.map(file => printf.replace_control_chars(file.text()))
+  names = options.maps.map(file => name_of(file))
   var merged = mirror.reconcile(maps) catch refusal {
     reason = explain(refusal, drawings, names)
     fail Failure.refused("{options.maps[refusal.map_index]}: {system.unquoted_line(reason)}")
@@ -139,13 +141,18 @@ fn run(options: Options) {
 
   lists = options.urgent.map(file => read_list(file, merged, :urgent))
   urgent = cleaning_log.combine(lists)
+  var empty_lists = List<Text>()
+  for i, file in options.urgent {
+    if lists[i].is_empty() { empty_lists.push(name_of(file)) }
+  }
 
   if options.save is some(file) {
     save_map(file, Honeycomb { ..merged.honeycomb(), face: merged.face(maps) })
   }
 
   view = Orientation { is_flipped: options.flip, turns: options.turn }
-  text = report.write(merged, cleaned, urgent, maps, names, options.spares?.count, view)
+  spares = options.spares?.count
+  text = report.write(merged, cleaned, urgent, empty_lists, maps, names, spares, view)
   io.with_stdout(add => add(text)) catch e {
     fail Failure.io_failed("the output is incomplete: {e}")
   }

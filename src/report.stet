@@ -102,6 +102,7 @@ fn lists_section(
   merged: Mirror,
   cleaned: Set<Hex>,
   urgent: Outstanding,
+  empty_lists: [Text],
   maps: [Honeycomb],
   names: [Text],
 ) -> Text {
@@ -125,6 +126,7 @@ fn lists_section(
   }
 
   if not urgent.not_due.is_empty() { text.add(listing("Urgent, but not due", urgent.not_due)) }
+  for name in empty_lists { text.add("The urgent list {name} has no entries.\n") }
   text
 }
 
@@ -193,12 +195,14 @@ fn batches_section(merged: Mirror, plan: [Set<Hex>], view: Orientation) -> Text 
   "Cleaning batches\n\n{picture}\n{listings}"
 }
 
-// `merged` already has the `cleaned` segments as clean. `maps` are the maps that were merged, and
-// `names` their names. `view` changes the pictures, but not the coordinates.
+// `merged` already has the `cleaned` segments as clean. `empty_lists` names the urgent lists that
+// have no entries. `maps` are the maps that were merged, and `names` their names. `view` changes
+// the pictures, but not the coordinates.
 pub fn write(
   merged: Mirror,
   cleaned: Set<Hex>,
   urgent: Set<Hex>,
+  empty_lists: [Text],
   maps: [Honeycomb],
   names: [Text],
   spares: Spares?,
@@ -207,10 +211,11 @@ pub fn write(
   require maps.size == merged.placements.size and names.size == maps.size
 
   plan = merged.cleaning_batches(spares, urgent)
+  outstanding = find_outstanding(merged, plan, urgent)
   sections = [
     maps_section(merged, names),
     honeycomb_section(merged, view),
-    lists_section(merged, cleaned, find_outstanding(merged, plan, urgent), maps, names),
+    lists_section(merged, cleaned, outstanding, empty_lists, maps, names),
     batches_section(merged, plan, view),
   ]
 

@@ -391,3 +391,17 @@ test "those that wait come first, then those that aren't due, then empty lists" 
     expect run_command("map.txt --spares 2 {lists} --flip") == CommandResult { stdout: expected }
   })
 }
+
+test "an empty list's name is shown as a map's is, even if nothing is due" with scenarios {
+  with_list("", () => {
+    name = each("grúa", "a\u{1b}[2Jb")
+    write_file("{name}.map", map.replace("*", "."))
+    write_file(name, "\u{feff}\r\n")
+    report = run_command("{name}.map --urgent {name}").stdout
+    shown = report.lines()[1].trim_start().trim_suffix(".map: as drawn")
+    expect not report.contains("\u{1b}")
+    expect report.ends_with(
+      "\nThe urgent list {shown} has no entries.\n\nNo segment is due for cleaning.\n"
+    )
+  })
+}
