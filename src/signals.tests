@@ -1,0 +1,38 @@
+// Whole runs that are stopped by a signal.
+
+import server/scenarios { HostProcess, read_file, start_command }
+import ./main
+
+const map = "  .A  *B\n*   .C  ?\n  .   .\n"
+
+// Starts a run that saves the map, on a disk whose syncs each take this long.
+fn with_slow_save(sync_time: Duration, scene: fn(HostProcess)) {
+  files: [(Str, [u8])] = [("map.txt", map)]
+  scenarios.run(main.main, autostart: false, files: files, () => {
+    scenarios.set_disk_fault(:slow(sync_time), optional: true)
+    scene(start_command("map.txt --save next.txt"))
+  })
+}
+
+fn file_names() -> List<Text> {
+  scenarios.main_host().edit_disk(disk => disk.files.keys().sorted())
+}
+
+fn expect_whole_map_or_nothing() {
+  if read_file("next.txt") is some(saved) {
+    expect saved == "segments: 7\n{map}" and file_names() == ["map.txt", "next.txt"]
+  } else {
+    expect file_names() == ["map.txt"]
+  }
+}
+
+test "Ctrl-C in the middle of a save leaves no hidden file" with scenarios {
+  with_slow_save(1s, run => {
+    scenarios.wait(500ms)
+    expect file_names().size == 2 and read_file("next.txt") is none
+
+    run.signal(:int)
+    expect run.wait_for_exit(2s) == 130
+    expect_whole_map_or_nothing()
+  })
+}
