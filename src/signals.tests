@@ -1,5 +1,6 @@
 // Whole runs that are stopped by a signal.
 
+import unix { SignalKind }
 import server/scenarios { HostProcess, read_file, start_command }
 import ./main
 
@@ -33,6 +34,25 @@ test "Ctrl-C in the middle of a save leaves no hidden file" with scenarios {
 
     run.signal(:int)
     expect run.wait_for_exit(2s) == 130
+    expect_whole_map_or_nothing()
+  })
+}
+
+// The signal comes before, during or after each of the save's two syncs.
+test "a signal at any time leaves the whole map or nothing, however slow the disk" with scenarios {
+  (signal, exit_code) = each((SignalKind.int, 130), (:term, 143), (:hup, 129))
+  sync_time = each(100ms, 10m)
+  delay = sync_time * each(0..10) / 4
+  with_slow_save(sync_time, run => {
+    scenarios.wait(delay)
+    if run.exit_code() is some(code) {
+      expect code == 0 and read_file("next.txt") is not none
+    } else {
+      run.signal(signal)
+      expect run.wait_for_exit(sync_time * 2) == exit_code
+      expect run.stdout() == "" and run.stderr() == ""
+    }
+
     expect_whole_map_or_nothing()
   })
 }
