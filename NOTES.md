@@ -15,7 +15,7 @@ None.
 9. Adding true faces and counts never changes a report, or lets in a map that was refused. They can only expose a slip.
 10. With the same maps, `--spares` and urgent list, if any, logging whole batches as cleaned leaves the other batches exactly as they were, in order, only renumbered.
 11. A saved map, read alone with the same spares and urgent lists, gives the same honeycomb, coordinates and batches as the run that saved it.
-12. Saving never replaces anything or leaves part of a map, and a run whose maps, logs or urgent lists are refused saves nothing.
+12. Saving never replaces anything or leaves part of a map, and a run whose maps, logs or urgent lists are refused saves nothing. After one Ctrl-C, SIGTERM or SIGHUP, the folder holds the whole saved map under its own name, or nothing new. The limit is that a forced kill, a second Ctrl-C or a power cut may leave a hidden file with part of the map.
 13. No urgent segment waits for the sake of one that isn't urgent.
 14. An urgent list never changes which segments are due, or what a saved map holds.
 15. Splitting a log or an urgent list over several files, in any order, never changes the batches or the saved map.

@@ -60,6 +60,10 @@ reason. It's 2 for a wrong command line, a file that can't be read or saved, or 
 written. Only the first fault is named, and a file that can't be read counts as one. The maps come first,
 then the logs as given, then the urgent lists as given.
 
+Ctrl-C, SIGTERM and SIGHUP stop a run at any stage, and a shell then shows 130, 143 or 129. If a map was
+being saved, the folder holds the whole map under its own name, or nothing new. To make sure of that, the
+run waits for any write that the disk has begun. A second Ctrl-C doesn't wait.
+
 ## Working a day at a time
 
 Three options help with that, alone or together:
@@ -134,6 +138,8 @@ These options have limits:
   that was saved from it. With another, the same entries may name other segments, and if those are due
   too, nothing warns of it.
 - Without `--spares`, what's left after a log is planned afresh, so segments may change batches.
+- A forced kill, a second Ctrl-C or a power cut during a save may leave part of the map in a hidden file
+  beside FILE, such as `.next.txt.9b72c9fda7f232fe.saving~`. It's safe to delete.
 
 ## Cleaning urgent segments first
 
@@ -274,8 +280,8 @@ The proofs stop before the text of the report and of the saved map. These are on
 - That an urgent list doesn't change a saved map, and that without `--spares`, a list with no segment due
   moves none to another batch.
 - That saving replaces nothing and leaves no part of a map in FILE, with a full or failing disk, a kill, a
-  power cut or another run that saves at the same time. The tests miss one thing: a save that's interrupted
-  can leave part of the map in a hidden file beside FILE (see REVIEWS.md).
+  power cut or another run that saves at the same time.
+- That Ctrl-C, SIGTERM and SIGHUP stop a run at any stage, and leave the whole saved map or nothing new.
 - That a well written log or urgent list is accepted, that an entry has to be spelled as in the report, and
   that a refusal names the first fault.
 - That `--spares` takes at most two batches more than the fewest, when nothing is urgent.

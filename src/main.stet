@@ -1,7 +1,9 @@
 import cli
 import io
 import printf
+import sockets
 import system
+import unix { SignalKind }
 import ./batches { Spares }
 import ./cleaning_log
 import ./drawing { Drawing }
@@ -57,7 +59,7 @@ fn is_save_repeated() -> Bool {
   words[..options_end].count(word => word == "--save" or word.starts_with("--save=")) > 1
 }
 
-type Failure = refused(LogLine) | io_failed(LogLine)
+type Failure = refused(LogLine) | io_failed(LogLine) | interrupted(SignalKind)
 
 fn read_bytes(file: cli.File) -> List<u8> {
   io.read(file.path()) catch e { fail Failure.io_failed("{file}: {e.reason}") }
@@ -77,10 +79,17 @@ fn read_list(file: cli.File, merged: Mirror, kind: cleaning_log.Kind) -> Set<Hex
   }
 }
 
+// A signal cancels the save, which then removes its hidden file. That has no time limit, or a slow
+// disk would keep the file. Signals are caught only here, so elsewhere they end the run at once.
 fn save_map(file: cli.File, map: Honeycomb) {
-  io.save_new(file.path(), drawing.write(map)) catch e {
-    fail Failure.io_failed("{file}: {e.reason}")
-  }
+  text = drawing.write(map)
+  var problem: io.Error? = none
+  (_, received) = sockets.until_signal([:int, :term, :hup], forever, () => {
+    io.save_new(file.path(), text) catch e { problem = e }
+  })
+
+  if received is some(signal) { fail Failure.interrupted(signal) }
+  if problem is some(e) { fail Failure.io_failed("{file}: {e.reason}") }
 }
 
 fn name_of(file: cli.File) -> Text { printf.replace_control_chars(file.text()) }
@@ -174,6 +183,10 @@ fn main() -> u8 {
     return match failure {
       :refused(message) => io.report(1, "honeycomb: {message}")
       :io_failed(message) => io.report(2, "honeycomb: {message}")
+      :interrupted(signal) => {
+        Signals.exit_with_signal(signal)
+        signal.exit_code()
+      }
     }
   }
 

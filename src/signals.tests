@@ -56,3 +56,14 @@ test "a signal at any time leaves the whole map or nothing, however slow the dis
     expect_whole_map_or_nothing()
   })
 }
+
+test "a second Ctrl-C doesn't wait for the disk" with scenarios {
+  with_slow_save(10m, run => {
+    for _ in 0..2 {
+      scenarios.wait(1s)
+      run.signal(:int)
+    }
+
+    expect run.wait_for_exit(1s) == 130 and read_file("next.txt") is none
+  })
+}
