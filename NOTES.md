@@ -13,7 +13,7 @@ None.
 7. No plan is printed from maps that contradict the faces or the counts that they state.
 8. If a true first map and a later map state their true faces, and three of the later one's marks aren't in a line on the mirror, then misplacing one of its marks, or swapping two, never gives a plan.
 9. Adding true faces and counts never changes a report, or lets in a map that was refused. They can only expose a slip.
-10. With the same maps, `--spares` and urgent list, if any, logging whole batches as cleaned leaves the other batches exactly as they were, in order, only renumbered.
+10. This rule needs `--spares`. With the same maps, number of spares and any urgent lists, logging whole batches as cleaned leaves the other batches exactly as they were, in order, only renumbered. Without `--spares`, they may be regrouped.
 11. A saved map, read alone with the same spares and urgent lists, gives the same honeycomb, coordinates and batches as the run that saved it.
 12. Saving never replaces anything or leaves part of a map, and a run whose maps, logs or urgent lists are refused saves nothing. After one Ctrl-C, SIGTERM or SIGHUP, the folder holds the whole saved map under its own name, or nothing new. The limit is that a forced kill, a second Ctrl-C or a power cut may leave a hidden file with part of the map.
 13. No urgent segment waits for the sake of one that isn't urgent.
