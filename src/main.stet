@@ -79,6 +79,24 @@ fn read_list(file: cli.File, merged: Mirror, kind: cleaning_log.Kind) -> Set<Hex
   }
 }
 
+fn read_lists(files: [cli.File], merged: Mirror, kind: cleaning_log.Kind) -> List<Set<Hex>> {
+  claim if succeeds {
+    result.size == files.size and every i, file in files {
+      any read_list(named, _, used) returned listed {
+        named == file and used == kind and identical(listed, result[i])
+      }
+    }
+  }
+
+  claim if succeeds {
+    every read_list(_, _, used) returned listed {
+      used == kind and any each in result { identical(each, listed) }
+    }
+  }
+
+  files.map(file => read_list(file, merged, kind))
+}
+
 // A signal cancels the save, which then removes its hidden file. That has no time limit, or a slow
 // disk would keep the file. Signals are caught only here, so elsewhere they end the run at once.
 fn save_map(file: cli.File, map: Honeycomb) {
@@ -113,6 +131,10 @@ spec fn has_read_every_list(options: Options) -> Bool {
     and every file in options.urgent { read_list(file, kind: :urgent) returned _ }
 }
 
+spec fn was_listed(at: Hex, wanted: cleaning_log.Kind) -> Bool {
+  any read_list(_, _, kind) returned listed { kind == wanted and listed.has(at) }
+}
+
 fn run(options: Options) {
   // A crew never gets a plan that leaves out a map which was refused or couldn't be read.
   claim before io.with_stdout(_) {
@@ -127,6 +149,15 @@ fn run(options: Options) {
   // The same goes for a saved map.
   claim before io.save_new(_, _, _) {
     read_map never failed and mirror.reconcile returned _ and has_read_every_list(options)
+  }
+
+  // A segment counts as cleaned or as urgent exactly if some file of that kind lists it.
+  claim before Mirror.mark_clean(_, places) {
+    every at: Hex { places.has(at) == was_listed(at, :cleaned) }
+  }
+
+  claim before Mirror.cleaning_batches(_, _, places) {
+    every at: Hex { places.has(at) == was_listed(at, :urgent) }
   }
 
   // A report shows that the map was saved, if that was asked for.
@@ -144,11 +175,11 @@ fn run(options: Options) {
   }
 
   // No segment is marked clean until all the logs are read, since a later one may list it again.
-  logs = options.cleaned.map(file => read_list(file, merged, :cleaned))
+  logs = read_lists(options.cleaned, merged, :cleaned)
   cleaned = cleaning_log.combine(logs)
   merged.mark_clean(cleaned)
 
-  lists = options.urgent.map(file => read_list(file, merged, :urgent))
+  lists = read_lists(options.urgent, merged, :urgent)
   urgent = cleaning_log.combine(lists)
   var empty_lists = List<Text>()
   for i, file in options.urgent {
