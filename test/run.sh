@@ -91,6 +91,13 @@ grep -qx 'Urgent, but not due: 333,505 segments' out
 entries 1 1 < out | cmp - last
 cmp next urgent-next
 
+# The report and the saved map are the same if the log and the list come in many files.
+split -l 100 log log.
+split -l 1000 oil oil.
+"$PROGRAM" front rear $(printf ' --urgent %s' oil.*) $(printf ' --cleaned %s' log.*) \
+  --save split-next | cmp - out
+cmp next split-next
+
 # Without the log, 667,012 urgent segments are due, and each touches others. With four spares they
 # fill the first 166,753 batches, and the rest still follow.
 "$PROGRAM" front rear --spares 4 --urgent oil > out
