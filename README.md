@@ -259,13 +259,16 @@ Proved, for every run that finishes:
   without that option. If none is due, the list doesn't change a plan with `--spares`.
 - **The log.** If a log is accepted, each word outside its comment lines names a segment that's due, and
   no other segment is read from it. Marking them clean changes no other segment. An urgent list is read
-  the same way, but may name any segment of the mirror.
+  the same way, but may name any segment of the mirror. With several files, the segments that are marked
+  clean, or planned as urgent, are exactly those that were read from some file of that kind.
 - **The report's parts.** The honeycomb that's made for drawing has just the merged segments and marks. The
   searches for "Clean in ..." and "Not seen in any map" find the right segments, and sorting a list loses
-  and repeats none. In any view, the number that's worked out for a segment is its batch's.
-- **No partial plan.** The report isn't printed unless every map was read and merged, any log and urgent
-  list were accepted, and the map was saved if that was asked for.
-- **Saving.** Nothing is saved unless the maps and any log and urgent list were accepted. The program only
+  and repeats none. In any view, the number that's worked out for a segment is its batch's. A
+  segment is picked out as waiting for a batch after the first exactly if it's urgent and in that batch,
+  and as not due exactly if it's urgent and in no batch.
+- **No partial plan.** The report isn't printed unless every map was read and merged, every log and urgent
+  list was accepted, and the map was saved if that was asked for.
+- **Saving.** Nothing is saved unless the maps and every log and urgent list were accepted. The program only
   ever asks to create a new file, never to replace or remove one. If any map states a face, one is worked
   out for the saved map, and it agrees with them all. Otherwise there's none.
 
@@ -274,8 +277,10 @@ The proofs stop before the text of the report and of the saved map. These are on
 - Putting those parts together: turning and drawing the pictures, the lists, the counts, and the words and
   positions in a refusal. Whole runs on random mirrors of up to 91 segments are compared byte for byte
   with a separate model (src/model.tests), in every view, with holes, partial maps, crews' slips, spares,
-  logs and urgent lists. That checks the picture's numbers against the lists below it, and which segments
-  are shown as "Urgent, but not due".
+  logs and urgent lists. That checks the picture's numbers against the lists below it, that each urgent
+  segment outside batch 1 is printed in just one "Urgent" list, and which lists are said to have no entries.
+- That splitting a log or an urgent list over several files, in any order, changes neither the batches nor
+  the saved map, and that a second `--save` is refused.
 - What a saved map holds, and that reading it alone gives the same honeycomb, coordinates and batches.
 - That an urgent list doesn't change a saved map, and that without `--spares`, a list with no segment due
   moves none to another batch.
@@ -291,8 +296,8 @@ The proofs stop before the text of the report and of the saved map. These are on
 - Which lines are taken for `face:` and `segments:` lines, and that adding true ones leaves the rest of a
   file read or refused as before, and every byte of the report the same.
 - That the command line's files and options reach the proved code as given, and that each proved step's
-  answer reaches the next. That includes marking the log's segments clean before the plan is made or the
-  map is saved, and planning with the spares and the urgent list that were given.
+  answer reaches the next. That includes marking the logs' segments clean before the plan is made or the
+  map is saved, and planning with the spares that were given.
 - That the order of the later maps, and the sides they were made from, don't move a segment to another
   batch.
 - That a run finishes and doesn't crash, on mirrors of up to a million segments. Arithmetic is checked as
