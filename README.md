@@ -276,7 +276,7 @@ The proofs stop before the text of the report and of the saved map. These are on
 
 - Putting those parts together: turning and drawing the pictures, the lists, the counts, and the words and
   positions in a refusal. Whole runs on random mirrors of up to 91 segments are compared byte for byte
-  with a separate model (src/model.tests), in every view, with holes, partial maps, crews' slips, spares,
+  with a separate model (src/runs/model.tests), in every view, with holes, partial maps, crews' slips, spares,
   logs and urgent lists. That checks the picture's numbers against the lists below it, that each urgent
   segment outside batch 1 is printed in just one "Urgent" list, and which lists are said to have no entries.
 - That splitting a log or an urgent list over several files, in any order, changes neither the batches nor

@@ -1,25 +1,12 @@
 // Whole runs with a list of urgent segments.
 
 import server/scenarios { CommandResult, read_file, run_command, write_file }
-import ./main
-
-const map = """
-    *A  .   *
-  .   *   .   *B
-    *C  ?   *
-
-  """
-
-// Runs a test's commands on a machine that has the map above, and this list in oil.txt.
-fn with_list(list: Str, scene: fn()) {
-  files: [(Str, [u8])] = [("map.txt", map), ("oil.txt", list)]
-  scenarios.run(main.main, autostart: false, files: files, scene)
-}
+import ./helpers { file_error, oily, refusal, with_maps }
 
 test "an urgent segment starts batch 1, and another fills it" with scenarios {
   expected = """
     Maps
-      map.txt: as drawn
+      oily.txt: as drawn
 
     Honeycomb, as drawn: 3 clean (.), 6 dirty (*), 1 not seen (?)
 
@@ -44,15 +31,16 @@ test "an urgent segment starts batch 1, and another fills it" with scenarios {
       (2,0) (0,1)
 
     """
-  with_list("(1,2)\n", () => {
-    expect run_command("map.txt --spares 2 --urgent oil.txt") == CommandResult { stdout: expected }
+  with_maps(() => {
+    write_file("oil.txt", "(1,2)\n")
+    expect run_command("oily.txt --spares 2 --urgent oil.txt") == CommandResult { stdout: expected }
   })
 }
 
 test "without --spares, the others take their turns with no limit on size" with scenarios {
   expected = """
     Maps
-      map.txt: as drawn
+      oily.txt: as drawn
 
     Honeycomb, as drawn: 3 clean (.), 6 dirty (*), 1 not seen (?)
 
@@ -75,15 +63,16 @@ test "without --spares, the others take their turns with no limit on size" with 
       (0,0) (2,0) (-1,2) (1,2)
 
     """
-  with_list("# Oil from the crane\r\n(2,1) (0,1)\r\n\r\n(2,1)\r\n", () => {
-    expect run_command("map.txt --urgent oil.txt") == CommandResult { stdout: expected }
+  with_maps(() => {
+    write_file("oil.txt", "# Oil from the crane\r\n(2,1) (0,1)\r\n\r\n(2,1)\r\n")
+    expect run_command("oily.txt --urgent oil.txt") == CommandResult { stdout: expected }
   })
 }
 
 test "an entry that's clean is listed, and doesn't become due" with scenarios {
   expected = """
     Maps
-      map.txt: as drawn
+      oily.txt: as drawn
 
     Honeycomb, flipped: 3 clean (.), 6 dirty (*), 1 not seen (?)
 
@@ -110,8 +99,9 @@ test "an entry that's clean is listed, and doesn't become due" with scenarios {
       (2,0) (1,2)
 
     """
-  with_list("(1,0)\n", () => {
-    expect run_command("map.txt --spares 2 --urgent oil.txt --flip")
+  with_maps(() => {
+    write_file("oil.txt", "(1,0)\n")
+    expect run_command("oily.txt --spares 2 --urgent oil.txt --flip")
       == CommandResult { stdout: expected }
   })
 }
@@ -119,7 +109,7 @@ test "an entry that's clean is listed, and doesn't become due" with scenarios {
 test "a list outlasts a log, and gives a saved map the same batches" with scenarios {
   first_day = """
     Maps
-      map.txt: as drawn
+      oily.txt: as drawn
 
     Honeycomb, as drawn: 4 clean (.), 5 dirty (*), 1 not seen (?)
 
@@ -173,25 +163,28 @@ test "a list outlasts a log, and gives a saved map the same batches" with scenar
       (0,0) (2,0) (-1,2)
 
     """
-  with_list("(1,2) (0,1) (0,2)\n", () => {
+  with_maps(() => {
+    write_file("oil.txt", "(1,2) (0,1) (0,2)\n")
     write_file("day.log", "(1,2)\n")
-    expect run_command("map.txt --spares 3 --cleaned day.log --urgent oil.txt --save next.txt")
+    expect run_command("oily.txt --spares 3 --cleaned day.log --urgent oil.txt --save next.txt")
       == CommandResult { stdout: first_day }
     expect run_command("next.txt --spares 3 --urgent oil.txt") == CommandResult { stdout: next_day }
   })
 }
 
 test "an urgent segment waits for an urgent neighbor, whichever is listed first" with scenarios {
-  with_list(each("(2,1) (1,2)", "(1,2) (2,1)"), () => {
-    expect run_command("map.txt --urgent oil.txt").stdout.ends_with(
+  with_maps(() => {
+    write_file("oil.txt", each("(2,1) (1,2)", "(1,2) (2,1)"))
+    expect run_command("oily.txt --urgent oil.txt").stdout.ends_with(
       "Batch 1: 3 segments\n  (0,0) (2,1) (-1,2)\nBatch 2: 3 segments\n  (2,0) (0,1) (1,2)\n"
     )
   })
 }
 
 test "urgent segments never take more spares than there are" with scenarios {
-  with_list("(2,0) (0,1) (1,2)", () => {
-    expect run_command("map.txt --urgent oil.txt --spares 2").stdout.ends_with(
+  with_maps(() => {
+    write_file("oil.txt", "(2,0) (0,1) (1,2)")
+    expect run_command("oily.txt --urgent oil.txt --spares 2").stdout.ends_with(
       "Batch 1: 2 segments\n  (2,0) (0,1)\nBatch 2: 2 segments\n  (0,0) (1,2)\n"
         + "Batch 3: 2 segments\n  (2,1) (-1,2)\n"
     )
@@ -199,7 +192,8 @@ test "urgent segments never take more spares than there are" with scenarios {
 }
 
 test "a list costs an extra batch only while one of its segments is due" with scenarios {
-  with_list(each("", "(0,1)"), () => {
+  with_maps(() => {
+    write_file("oil.txt", each("", "(0,1)"))
     write_file("row.txt", "*A  *B  *   *\n  .C\n")
     expect run_command("row.txt --urgent oil.txt").stdout
       .ends_with("Batch 1: 2 segments\n  (0,0) (2,0)\nBatch 2: 2 segments\n  (1,0) (3,0)\n")
@@ -212,16 +206,19 @@ test "a list costs an extra batch only while one of its segments is due" with sc
 }
 
 test "a list that can't be used or read gives no report, and saves nothing" with scenarios {
-  with_list("(1,2)\n(9,9)\n", () => {
+  with_maps(() => {
+    write_file("oil.txt", "(1,2)\n(9,9)\n")
     write_file("bad.txt", "# Oil\n(1, 2)\n")
-    for (list, exit_code, reason) in [
-      ("oil.txt", u8(1), "line 2: the mirror has no segment at (9,9)"),
-      ("bad.txt", 1, "line 2: expected entries as the report prints them, such as (-1,2)"),
-      ("missing.txt", 2, "no such file or folder"),
+    for (list, expected) in [
+      ("oil.txt", refusal("oil.txt: line 2: the mirror has no segment at (9,9)")),
+      (
+        "bad.txt",
+        refusal("bad.txt: line 2: expected entries as the report prints them, such as (-1,2)"),
+      ),
+      ("missing.txt", file_error("missing.txt: no such file or folder")),
     ] {
-      for save in ["", "--save next.txt", "--save map.txt"] {
-        expect run_command("map.txt --urgent {list} {save}")
-          == CommandResult { exit_code, stderr: "honeycomb: {list}: {reason}\n" }
+      for save in ["", "--save next.txt", "--save oily.txt"] {
+        expect run_command("oily.txt --urgent {list} {save}") == expected
       }
     }
 
@@ -230,7 +227,8 @@ test "a list that can't be used or read gives no report, and saves nothing" with
 }
 
 test "a fault in the maps or the log comes before any in the list" with scenarios {
-  with_list("(9,9)", () => {
+  with_maps(() => {
+    write_file("oil.txt", "(9,9)")
     write_file("day.log", "(1,0)\n")
     write_file("ambiguous.txt", "*A")
     for (option, file, exit_code) in [
@@ -238,11 +236,11 @@ test "a fault in the maps or the log comes before any in the list" with scenario
       ("--cleaned", "day.log", 1),
       ("--cleaned", "missing.log", 2),
     ] {
-      refusal = run_command("map.txt {option} {file}")
-      expect refusal.exit_code == exit_code and refusal.stdout == ""
-      expect refusal.stderr.contains(file)
+      fault = run_command("oily.txt {option} {file}")
+      expect fault.exit_code == exit_code and fault.stdout == ""
+      expect fault.stderr.contains(file)
       for list in ["oil.txt", "missing.txt"] {
-        expect run_command("map.txt --urgent {list} {option} {file}") == refusal
+        expect run_command("oily.txt --urgent {list} {option} {file}") == fault
       }
     }
   })
@@ -251,7 +249,7 @@ test "a fault in the maps or the log comes before any in the list" with scenario
 test "the segments of two lists all start batch 1" with scenarios {
   expected = """
     Maps
-      map.txt: as drawn
+      oily.txt: as drawn
 
     Honeycomb, as drawn: 3 clean (.), 6 dirty (*), 1 not seen (?)
 
@@ -276,9 +274,10 @@ test "the segments of two lists all start batch 1" with scenarios {
       (0,1) (2,1)
 
     """
-  with_list("(1,2)\n", () => {
+  with_maps(() => {
+    write_file("oil.txt", "(1,2)\n")
     write_file("more.txt", "(2,0)\n")
-    expect run_command("map.txt --spares 2 --urgent oil.txt --urgent more.txt")
+    expect run_command("oily.txt --spares 2 --urgent oil.txt --urgent more.txt")
       == CommandResult { stdout: expected }
   })
 }
@@ -286,7 +285,7 @@ test "the segments of two lists all start batch 1" with scenarios {
 test "an urgent segment that misses batch 1 is listed as waiting" with scenarios {
   expected = """
     Maps
-      map.txt: as drawn
+      oily.txt: as drawn
 
     Honeycomb, as drawn: 3 clean (.), 6 dirty (*), 1 not seen (?)
 
@@ -311,15 +310,16 @@ test "an urgent segment that misses batch 1 is listed as waiting" with scenarios
       (2,0) (0,1) (1,2)
 
     """
-  with_list("(0,0) (0,1)\n", () => {
-    expect run_command("map.txt --urgent oil.txt") == CommandResult { stdout: expected }
+  with_maps(() => {
+    write_file("oil.txt", "(0,0) (0,1)\n")
+    expect run_command("oily.txt --urgent oil.txt") == CommandResult { stdout: expected }
   })
 }
 
 test "a list that's all comment is accepted, and is said to have no entries" with scenarios {
   expected = """
     Maps
-      map.txt: as drawn
+      seen.txt: as drawn
 
     Honeycomb, as drawn: 4 clean (.), 6 dirty (*), 0 not seen (?)
 
@@ -343,16 +343,17 @@ test "a list that's all comment is accepted, and is said to have no entries" wit
       (2,0) (1,2)
 
     """
-  with_list("# Oil from the crane: (1,2)\n", () => {
-    write_file("map.txt", map.replace("?", "."))
-    expect run_command("map.txt --spares 2 --urgent oil.txt") == CommandResult { stdout: expected }
+  with_maps(() => {
+    write_file("oil.txt", "# Oil from the crane: (1,2)\n")
+    write_file("seen.txt", oily.replace("?", "."))
+    expect run_command("seen.txt --spares 2 --urgent oil.txt") == CommandResult { stdout: expected }
   })
 }
 
 test "those that wait come first, then those that aren't due, then empty lists" with scenarios {
   expected = """
     Maps
-      map.txt: as drawn
+      oily.txt: as drawn
 
     Honeycomb, flipped: 3 clean (.), 6 dirty (*), 1 not seen (?)
 
@@ -384,18 +385,19 @@ test "those that wait come first, then those that aren't due, then empty lists" 
       (-1,2) (1,2)
 
     """
-  with_list("(1,2) (0,1) (1,0)\n", () => {
+  with_maps(() => {
+    write_file("oil.txt", "(1,2) (0,1) (1,0)\n")
     write_file("none.txt", "")
     write_file("more.txt", "(2,0) (2,1) (0,0) (0,1)\n")
     lists = "--urgent none.txt --urgent oil.txt --urgent more.txt"
-    expect run_command("map.txt --spares 2 {lists} --flip") == CommandResult { stdout: expected }
+    expect run_command("oily.txt --spares 2 {lists} --flip") == CommandResult { stdout: expected }
   })
 }
 
 test "an empty list's name is shown as a map's is, even if nothing is due" with scenarios {
-  with_list("", () => {
+  with_maps(() => {
     name = each("grúa", "a\u{1b}[2Jb")
-    write_file("{name}.map", map.replace("*", "."))
+    write_file("{name}.map", oily.replace("*", "."))
     write_file(name, "\u{feff}\r\n")
     report = run_command("{name}.map --urgent {name}").stdout
     shown = report.lines()[1].trim_start().trim_suffix(".map: as drawn")

@@ -1,51 +1,7 @@
 // Whole runs with the options for working a day at a time.
 
 import server/scenarios { CommandResult, read_file, run_command, write_file }
-import ./main
-
-const front = """
-  # From the platform, on the north side.
-  face: front
-  segments: 36
-
-        .   .A  .   *
-      .   .   *   *   .
-    .   *   .   .   .   .
-  .   .   .   -   .   .   .B
-    .   .   .   .   ?   ?
-      *C  *   .   ?   ?
-        .   .   ?   ?
-
-  """
-
-const rear = """
-  # From underneath, by the east stairs. The far rows were out of sight.
-  face: rear
-  segments: 32
-
-        .   *   .   .B
-      .   *   *   .   .
-    .   .   .   .   .   .
-  .   *   .   -   .   *   .
-    *C  .   .   .   *   .
-      ?   ?   ?   .   .A
-
-  """
-
-const small = "  .A  *B\n*   .C  ?\n  .   .\n"
-
-const oily = "  *A  .   *\n.   *   .   *B\n  *C  ?   *\n"
-
-// Runs a test's commands on a machine that has the maps above.
-fn with_tool(scene: fn()) {
-  files: [(Str, [u8])] = [
-    ("front.txt", front),
-    ("rear.txt", rear),
-    ("small.txt", small),
-    ("map.txt", oily),
-  ]
-  scenarios.run(main.main, autostart: false, files: files, scene)
-}
+import ./helpers { file_error, refusal, small, with_maps }
 
 test "--spares limits each batch" with scenarios {
   expected = """
@@ -88,13 +44,13 @@ test "--spares limits each batch" with scenarios {
       (0,4)
 
     """
-  with_tool(() => {
+  with_maps(() => {
     expect run_command("--spares 2 front.txt rear.txt") == CommandResult { stdout: expected }
   })
 }
 
 test "--spares takes nothing but a whole number, 1 or more" with scenarios {
-  with_tool(() => {
+  with_maps(() => {
     for wrong in ["0", "00", "-1", "1.5", "1e3", "four", "+", "", "-{"9".repeat(30)}"] {
       result = run_command("small.txt --spares={wrong}")
       expect result.exit_code == 2 and result.stdout == "" and result.stderr.contains("--spares")
@@ -103,7 +59,7 @@ test "--spares takes nothing but a whole number, 1 or more" with scenarios {
 }
 
 test "--spares may be as large as one likes" with scenarios {
-  with_tool(() => {
+  with_maps(() => {
     for large in ["2", "+002", "9223372036854775807", "9".repeat(30)] {
       expect run_command("small.txt --spares {large}").stdout
         .ends_with("Batch 1: 2 segments\n  (1,0) (-1,1)\n")
@@ -112,7 +68,7 @@ test "--spares may be as large as one likes" with scenarios {
 }
 
 test "a batch's number moves no other segment, and is a + from 100 on" with scenarios {
-  with_tool(() => {
+  with_maps(() => {
     // The three colors take turns along a row, and this one has 34 of each.
     write_file("row.txt", "*A  {"*   ".repeat(91)}*B  *   *   *C  {"*   ".repeat(6)}\n  .D\n")
     report = run_command("row.txt --spares 1").stdout
@@ -120,10 +76,6 @@ test "a batch's number moves no other segment, and is a + from 100 on" with scen
     expect report.contains("  31  65  99B 32  66  +C  33  67  +   34  68  +\n  .D\n")
     expect report.ends_with("Batch 102: 1 segment\n  (101,0)\n")
   })
-}
-
-fn failure(exit_code: u8, message: Str) -> CommandResult {
-  CommandResult { exit_code, stderr: "honeycomb: {message}\n" }
 }
 
 test "a logged segment is clean, and is listed ahead of those that weren't seen" with scenarios {
@@ -176,7 +128,7 @@ test "a logged segment is clean, and is listed ahead of those that weren't seen"
       (-1,3)
 
     """
-  with_tool(() => {
+  with_maps(() => {
     write_file("m.txt", "  *A  *   *B\n*   *   *   *\n  *   ?   *\n*   *C  *   *\n")
     write_file("log.txt", "(1,0)")
     expect run_command("--spares 1 --cleaned log.txt m.txt") == CommandResult { stdout: expected }
@@ -184,7 +136,7 @@ test "a logged segment is clean, and is listed ahead of those that weren't seen"
 }
 
 test "an empty log changes nothing, and a full one leaves nothing due" with scenarios {
-  with_tool(() => {
+  with_maps(() => {
     write_file("log.txt", "")
     expect run_command("--cleaned log.txt front.txt rear.txt") == run_command("front.txt rear.txt")
     write_file("log.txt", "(-1,1) (1,0)")
@@ -196,7 +148,7 @@ test "an empty log changes nothing, and a full one leaves nothing due" with scen
 }
 
 test "a log is refused at the line of its first fault" with scenarios {
-  with_tool(() => {
+  with_maps(() => {
     for (log, message) in [
       ("(1,0)\n(1,1)\n(9,9)\n", "line 2: (1,1) is not due for cleaning"),
       ("(9,9) (1,1)\n", "line 1: the mirror has no segment at (9,9)"),
@@ -206,19 +158,19 @@ test "a log is refused at the line of its first fault" with scenarios {
       ),
     ] {
       write_file("log.txt", log)
-      expect run_command("--cleaned log.txt small.txt") == failure(1, "log.txt: {message}")
+      expect run_command("--cleaned log.txt small.txt") == refusal("log.txt: {message}")
     }
   })
 }
 
 test "a log that can't be read exits with 2" with scenarios {
-  with_tool(() => {
-    expect run_command("--cleaned none small.txt") == failure(2, "none: no such file or folder")
+  with_maps(() => {
+    expect run_command("--cleaned none small.txt") == file_error("none: no such file or folder")
   })
 }
 
 test "a fault in the maps comes before any in the log" with scenarios {
-  with_tool(() => {
+  with_maps(() => {
     write_file("log.txt", "x")
     write_file("bad", each("x", "*A"))
     for log in ["log.txt", "none"] {
@@ -308,12 +260,12 @@ test "a saved map carries the work on to the next day, whatever the view" with s
       (-2,2) (0,4)
 
     """
-  with_tool(() => {
+  with_maps(() => {
     write_file("log.txt", "# Monday\n  (1,1) (-4,5)\n\n# Tuesday\n(2,0)\t(1,1)\r\n")
     options = "--spares 2 --cleaned log.txt --save next.txt --flip --turn 1"
     expect run_command("{options} front.txt rear.txt") == CommandResult { stdout: first_day }
     expect read_file("next.txt") == saved
-    expect run_command("--save next.txt front.txt") == failure(2, "next.txt: it already exists")
+    expect run_command("--save next.txt front.txt") == file_error("next.txt: it already exists")
     expect run_command("--spares 2 next.txt") == CommandResult { stdout: next_day }
   })
 }
@@ -327,7 +279,7 @@ test "the saved face is the first map's, even if only a later map states one" wi
     ("", "face: rear\n{mirrored}", "face: front\n"),
     ("", "face: front\n{mirrored}", "face: rear\n"),
   )
-  with_tool(() => {
+  with_maps(() => {
     write_file("first", first + small)
     write_file("later", later)
     expect run_command("--save next.txt first small.txt later").exit_code == 0
@@ -336,11 +288,11 @@ test "the saved face is the first map's, even if only a later map states one" wi
 }
 
 test "saving replaces neither a map nor an empty log" with scenarios {
-  with_tool(() => {
+  with_maps(() => {
     write_file("log.txt", "")
     for name in ["small.txt", "log.txt"] {
       expect run_command("--save {name} --cleaned log.txt small.txt")
-        == failure(2, "{name}: it already exists")
+        == file_error("{name}: it already exists")
     }
 
     expect read_file("small.txt") == small and read_file("log.txt") == ""
@@ -348,7 +300,7 @@ test "saving replaces neither a map nor an empty log" with scenarios {
 }
 
 test "a refused map or log comes first, and saves nothing" with scenarios {
-  with_tool(() => {
+  with_maps(() => {
     write_file("bad", "*A")
     for inputs in ["small.txt bad", "small.txt --cleaned bad"] {
       for name in ["next.txt", "front.txt", "none/next.txt"] {
@@ -361,7 +313,7 @@ test "a refused map or log comes first, and saves nothing" with scenarios {
 }
 
 test "a full disk gives no report and no file" with scenarios {
-  with_tool(() => {
+  with_maps(() => {
     scenarios.main_host().edit_disk(disk => { disk.free_bytes = 20 })
     result = run_command("--save next.txt front.txt")
     expect result.exit_code == 2 and result.stdout == "" and result.stderr.contains("next.txt")
@@ -370,11 +322,11 @@ test "a full disk gives no report and no file" with scenarios {
 }
 
 test "a kill, a power cut or a failing disk never leaves part of a map" with scenarios {
-  with_tool(() => scenarios.check_all_or_nothing("--save next.txt front.txt"))
+  with_maps(() => scenarios.check_all_or_nothing("--save next.txt front.txt"))
 }
 
 test "of two runs that save to one name at once, only one does" with scenarios {
-  with_tool(
+  with_maps(
     () => scenarios.check_concurrent("--save next.txt front.txt", "--save next.txt small.txt")
   )
 }
@@ -382,7 +334,7 @@ test "of two runs that save to one name at once, only one does" with scenarios {
 test "every log counts, and a segment that's in two counts once" with scenarios {
   expected = """
     Maps
-      map.txt: as drawn
+      oily.txt: as drawn
 
     Honeycomb, as drawn: 7 clean (.), 2 dirty (*), 1 not seen (?)
 
@@ -405,47 +357,47 @@ test "every log counts, and a segment that's in two counts once" with scenarios 
       (2,0) (1,2)
 
     """
-  with_tool(() => {
+  with_maps(() => {
     write_file("mon.log", "(0,0) (-1,2)")
     write_file("tue.log", "# Tuesday\n(0,1) (2,1) (0,0)\n")
     write_file("none.log", "")
     logs = "--cleaned mon.log --cleaned tue.log --cleaned none.log"
-    expect run_command("map.txt --spares 1 --spares 2 {logs} --save next.txt")
+    expect run_command("oily.txt --spares 1 --spares 2 {logs} --save next.txt")
       == CommandResult { stdout: expected }
     expect read_file("next.txt") == "segments: 10\n  .A  .   *\n.   .   .   .B\n  .C  ?   *\n"
   })
 }
 
 test "a second --save is a wrong command line, and nothing is saved" with scenarios {
-  with_tool(() => {
+  with_maps(() => {
     second = each("--save b", "--save=b", "--save a")
-    result = run_command("{each("map.txt", "missing.txt")} --save a {second}")
+    result = run_command("{each("oily.txt", "missing.txt")} --save a {second}")
     expect result.exit_code == 2 and result.stdout == "" and result.stderr.contains("--save")
     expect read_file("a") is none and read_file("b") is none
   })
 }
 
 test "a file that's named --save isn't a second --save" with scenarios {
-  with_tool(() => {
-    expect run_command("map.txt --save=--save").exit_code == 0
+  with_maps(() => {
+    expect run_command("oily.txt --save=--save").exit_code == 0
     expect run_command("--save next.txt -- --save").exit_code == 0
   })
 }
 
 test "for an option that names no file, the last one counts" with scenarios {
-  with_tool(() => {
-    expect run_command("map.txt --flip --turn 1 --spares 1 --flip --turn 2 --spares 2")
-      == run_command("map.txt --flip --turn 2 --spares 2")
+  with_maps(() => {
+    expect run_command("oily.txt --flip --turn 1 --spares 1 --flip --turn 2 --spares 2")
+      == run_command("oily.txt --flip --turn 2 --spares 2")
   })
 }
 
 test "a refused log is named ahead of a later log or a list that can't be read" with scenarios {
-  with_tool(() => {
+  with_maps(() => {
     write_file("mon.log", "(0,0)\n")
     write_file("tue.log", "(0,0)\n(1,0)\n")
     logs = "--cleaned mon.log --cleaned tue.log --cleaned gone.log"
-    expect run_command("map.txt --urgent missing.txt {logs}")
-      == failure(1, "tue.log: line 2: (1,0) is not due for cleaning")
+    expect run_command("oily.txt --urgent missing.txt {logs}")
+      == refusal("tue.log: line 2: (1,0) is not due for cleaning")
   })
 }
 
@@ -454,7 +406,7 @@ type Listed { is_log: Bool, contents: Contents }
 
 test "the first fault is named, among the logs as given and then the lists" (files: [Listed; 4])
     with scenarios {
-  with_tool(() => {
+  with_maps(() => {
     var options = "", log_faults = List<CommandResult>(), list_faults = List<CommandResult>()
     for i, file in files {
       name = "file{i}"
@@ -465,17 +417,17 @@ test "the first fault is named, among the logs as given and then the lists" (fil
         :misspelled => {
           write_file(name, "(0, 0)")
           advice = "expected entries as the report prints them, such as (-1,2)"
-          faults.push(failure(1, "{name}: line 1: {advice}"))
+          faults.push(refusal("{name}: line 1: {advice}"))
         }
         :off_mirror => {
           write_file(name, "(0,0)\n(9,9)")
-          faults.push(failure(1, "{name}: line 2: the mirror has no segment at (9,9)"))
+          faults.push(refusal("{name}: line 2: the mirror has no segment at (9,9)"))
         }
-        :missing => faults.push(failure(2, "{name}: no such file or folder"))
+        :missing => faults.push(file_error("{name}: no such file or folder"))
       }
     }
 
-    result = run_command("map.txt --save next.txt{options}")
+    result = run_command("oily.txt --save next.txt{options}")
     if (log_faults + list_faults).first() is some(fault) {
       expect result == fault and read_file("next.txt") is none
     } else {
@@ -511,14 +463,14 @@ test "an old log hides new oil, but a map that's saved from it doesn't" with sce
       (2,0) (1,2)
 
     """
-  with_tool(() => {
+  with_maps(() => {
     write_file("old.log", "(0,0) (-1,2) (0,1) (2,1)\n")
     write_file("wed.txt", "  .A  .   *\n.   .   .   *B\n  .C  .   *\n")
     write_file("oil.txt", "(2,1)\n")
-    expect run_command("map.txt wed.txt --cleaned old.log --urgent oil.txt").stdout
+    expect run_command("oily.txt wed.txt --cleaned old.log --urgent oil.txt").stdout
       .contains("Urgent, but not due: 1 segment\n  (2,1)\n")
 
-    expect run_command("map.txt --cleaned old.log --save next.txt").exit_code == 0
+    expect run_command("oily.txt --cleaned old.log --save next.txt").exit_code == 0
     expect run_command("next.txt wed.txt --spares 2 --urgent oil.txt")
       == CommandResult { stdout: expected }
   })

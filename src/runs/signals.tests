@@ -2,16 +2,13 @@
 
 import unix { SignalKind }
 import server/scenarios { HostProcess, read_file, start_command }
-import ./main
-
-const map = "  .A  *B\n*   .C  ?\n  .   .\n"
+import ./helpers { small, with_files }
 
 // Starts a run that saves the map, on a disk whose syncs each take this long.
 fn with_slow_save(sync_time: Duration, scene: fn(HostProcess)) {
-  files: [(Str, [u8])] = [("map.txt", map)]
-  scenarios.run(main.main, autostart: false, files: files, () => {
+  with_files([("small.txt", small)], () => {
     scenarios.set_disk_fault(:slow(sync_time), optional: true)
-    scene(start_command("map.txt --save next.txt"))
+    scene(start_command("small.txt --save next.txt"))
   })
 }
 
@@ -21,9 +18,9 @@ fn file_names() -> List<Text> {
 
 fn expect_whole_map_or_nothing() {
   if read_file("next.txt") is some(saved) {
-    expect saved == "segments: 7\n{map}" and file_names() == ["map.txt", "next.txt"]
+    expect saved == "segments: 7\n{small}" and file_names() == ["next.txt", "small.txt"]
   } else {
-    expect file_names() == ["map.txt"]
+    expect file_names() == ["small.txt"]
   }
 }
 

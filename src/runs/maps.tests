@@ -1,39 +1,19 @@
+// Whole runs on maps alone.
+
 import server/scenarios { CommandResult, run_command, write_file }
-
-const front = """
-    .A  *
-  .   ?   .B
-    *C  .
-  """
-
-// Made from underneath, and from another side.
-const rear = """
-    .A  .
-  .   *   *C
-    .B  ?
-  """
-
-// Runs a test's commands on a machine that has the maps above.
-fn with_tool(scene: fn()) {
-  files: [(Str, [u8])] = [("front", front), ("rear", rear)]
-  scenarios.run(main, autostart: false, files: files, scene)
-}
-
-fn refusal(message: Str) -> CommandResult {
-  CommandResult { exit_code: 1, stderr: "honeycomb: {message}\n" }
-}
+import ./helpers { file_error, refusal, underside, with_maps }
 
 test "--flip and --turn draw the honeycomb from another side" with scenarios {
-  with_tool(() => {
-    expect run_command("front").stdout.contains("  .A  *\n.   ?   .B\n  *C  .\n")
-    expect run_command("front --flip").stdout.contains("  *   .A\n.B  ?   .\n  .   *C\n")
-    expect run_command("front --turn 1").stdout.contains("  .   .A\n*C  ?   *\n  .   .B\n")
-    expect run_command("front --flip --turn 3").stdout.contains("  *C  .\n.   ?   .B\n  .A  *\n")
+  with_maps(() => {
+    expect run_command("top.txt").stdout.contains("  .A  *\n.   ?   .B\n  *C  .\n")
+    expect run_command("top.txt --flip").stdout.contains("  *   .A\n.B  ?   .\n  .   *C\n")
+    expect run_command("top.txt --turn 1").stdout.contains("  .   .A\n*C  ?   *\n  .   .B\n")
+    expect run_command("top.txt --flip --turn 3").stdout.contains("  *C  .\n.   ?   .B\n  .A  *\n")
   })
 }
 
 test "a map that's misdrawn is refused" with scenarios {
-  with_tool(() => {
+  with_maps(() => {
     write_file("bad", ".A  *A\n")
     expect run_command("bad")
       == refusal("bad: line 1, column 6: this mark is already on another segment")
@@ -43,7 +23,7 @@ test "a map that's misdrawn is refused" with scenarios {
 }
 
 test "each slip within a row is explained in its own words" with scenarios {
-  with_tool(() => {
+  with_maps(() => {
     for (text, message) in [
       (".   x", "expected . for clean, * for dirty, ? for not seen or - for a gap"),
       (".   \t.", "a tab has no fixed width, so use spaces"),
@@ -57,7 +37,7 @@ test "each slip within a row is explained in its own words" with scenarios {
 }
 
 test "a comment that ends with a lone CR doesn't hide the dirty row below it" with scenarios {
-  with_tool(() => {
+  with_maps(() => {
     write_file("mixed", ".A  .B\n  .C  .  # east\r*   *\n")
     expect run_command("mixed")
       == refusal("mixed: line 2, column 10: this comment has a line break that isn't LF or CR LF")
@@ -65,7 +45,7 @@ test "a comment that ends with a lone CR doesn't hide the dirty row below it" wi
 }
 
 test "a # that's written for a segment doesn't hide the dirty one after it" with scenarios {
-  with_tool(() => {
+  with_maps(() => {
     write_file("hash", "  .A  .B\n.C  #   *\n  .   .\n")
     expect run_command("hash")
       == refusal("hash: line 2, column 5: # starts a comment, which needs a line of its own")
@@ -73,7 +53,7 @@ test "a # that's written for a segment doesn't hide the dirty one after it" with
 }
 
 test "a map that has lost its last row isn't believed" with scenarios {
-  with_tool(() => {
+  with_maps(() => {
     write_file("cut.txt", "segments: 7\n  .A  .B\n.   .C  .\n")
     expect run_command("cut.txt") == refusal("cut.txt: the map says 7 segments, but has 5")
   })
@@ -81,7 +61,7 @@ test "a map that has lost its last row isn't believed" with scenarios {
 
 test "each slip in a header is explained, ahead of an earlier map's misfit" with scenarios {
   rows = "  .A  .B\n.   .C  .\n  .   .\n"
-  with_tool(() => {
+  with_maps(() => {
     write_file("misfit", "*A\n")
     for (text, message) in [
       (
@@ -95,14 +75,14 @@ test "each slip in a header is explained, ahead of an earlier map's misfit" with
     ] {
       write_file("bad", text)
       expect run_command("bad") == refusal("bad: {message}")
-      expect run_command("front misfit bad") == refusal("bad: {message}")
+      expect run_command("top.txt misfit bad") == refusal("bad: {message}")
     }
   })
 }
 
 test "ruled lines don't pull neighboring rows apart" with scenarios {
   message = "a blank line, a comment or a ruled line can't come between rows"
-  with_tool(() => {
+  with_maps(() => {
     write_file("ruled", ".A  *B\n  *C  .\n{"-------\n".repeat(each(2, 1))}*   *\n")
     expect run_command("ruled") == refusal("ruled: line 3, column 1: {message}")
   })
@@ -111,8 +91,8 @@ test "ruled lines don't pull neighboring rows apart" with scenarios {
 test "a front and a rear view are merged, and their dirty segments batched" with scenarios {
   expected = """
     Maps
-      front: as drawn
-      rear: flipped, then turned 300 degrees clockwise
+      top.txt: as drawn
+      underside.txt: flipped, then turned 300 degrees clockwise
 
     Honeycomb, as drawn: 4 clean (.), 3 dirty (*), 0 not seen (?)
 
@@ -120,7 +100,7 @@ test "a front and a rear view are merged, and their dirty segments batched" with
     .   *   .B
       *C  .
 
-    Clean in rear, but dirty in another map: 1 segment
+    Clean in underside.txt, but dirty in another map: 1 segment
       (1,0)
 
     Cleaning batches
@@ -135,13 +115,13 @@ test "a front and a rear view are merged, and their dirty segments batched" with
       (0,1)
 
     """
-  with_tool(() => {
-    expect run_command("front rear") == CommandResult { stdout: expected }
+  with_maps(() => {
+    expect run_command("top.txt underside.txt") == CommandResult { stdout: expected }
   })
 }
 
 test "a segment that nobody saw is listed, and isn't due" with scenarios {
-  with_tool(() => {
+  with_maps(() => {
     write_file("quiet", ".A  .B\n  .C  ?\n")
     expect run_command("quiet").stdout
       .ends_with("Not seen in any map: 1 segment\n  (1,1)\n\nNo segment is due for cleaning.\n")
@@ -149,8 +129,8 @@ test "a segment that nobody saw is listed, and isn't due" with scenarios {
 }
 
 test "another side changes the picture of the batches, but not their coordinates" with scenarios {
-  with_tool(() => {
-    expect run_command("front rear --turn 1").stdout.ends_with(
+  with_maps(() => {
+    expect run_command("top.txt underside.txt --turn 1").stdout.ends_with(
       "  .   .A\n1C  2   1\n  .   .B\n\n"
         + "Batch 1: 2 segments\n  (1,0) (-1,2)\nBatch 2: 1 segment\n  (0,1)\n"
     )
@@ -158,31 +138,31 @@ test "another side changes the picture of the batches, but not their coordinates
 }
 
 test "one map that doesn't fit stops the whole run" with scenarios {
-  with_tool(() => {
+  with_maps(() => {
     for (text, message) in [
       ("*A  .", "its marks leave the orientation ambiguous; show three that aren't in a line"),
       (".A  .B  .C", "no turn or flip lines its marks up with the first map's"),
       (".A  .Q", "mark Q isn't on the first map"),
-      ("# rear\n{rear}   *", "line 4, column 11: the first map has no segment there"),
+      ("# rear\n{underside}   *", "line 4, column 11: the first map has no segment there"),
     ] {
       write_file("bad", text)
-      expect run_command("front bad rear") == refusal("bad: {message}")
+      expect run_command("top.txt bad underside.txt") == refusal("bad: {message}")
     }
   })
 }
 
 test "two swapped marks don't pass as a flip" with scenarios {
-  with_tool(() => {
-    write_file("front.txt", "face: front\n  .A  .B\n.   .C  .\n  .   .\n")
-    write_file("rear.txt", "face: rear\n  .A  .B\n*   .C  .\n  .   .\n")
-    expect run_command("front.txt rear.txt") == refusal(
-      "rear.txt: it and front.txt state different faces, but their marks aren't mirror images"
+  with_maps(() => {
+    write_file("over.txt", "face: front\n  .A  .B\n.   .C  .\n  .   .\n")
+    write_file("under.txt", "face: rear\n  .A  .B\n*   .C  .\n  .   .\n")
+    expect run_command("over.txt under.txt") == refusal(
+      "under.txt: it and over.txt state different faces, but their marks aren't mirror images"
     )
   })
 }
 
 test "a face is held against the earliest map that states one" with scenarios {
-  with_tool(() => {
+  with_maps(() => {
     write_file("layout.txt", "  .A  .B\n.   .C  .\n  .   .\n")
     write_file("east.txt", "face: rear\n  .B  .A\n*   .C  .\n  .   .\n")
     write_file("west.txt", "face: rear\n  .A  .B\n*   .C  .\n  .   .\n")
@@ -194,8 +174,8 @@ test "a face is held against the earliest map that states one" with scenarios {
 test "maps with true faces and counts get the usual report" with scenarios {
   expected = """
     Maps
-      front.txt: as drawn
-      rear.txt: flipped
+      over.txt: as drawn
+      under.txt: flipped
 
     Honeycomb, as drawn: 6 clean (.), 1 dirty (*), 0 not seen (?)
 
@@ -203,7 +183,7 @@ test "maps with true faces and counts get the usual report" with scenarios {
     .   .C  *
       .   .
 
-    Clean in front.txt, but dirty in another map: 1 segment
+    Clean in over.txt, but dirty in another map: 1 segment
       (1,1)
 
     Cleaning batches
@@ -216,13 +196,13 @@ test "maps with true faces and counts get the usual report" with scenarios {
       (1,1)
 
     """
-  with_tool(() => {
+  with_maps(() => {
     write_file(
-      "front.txt",
+      "over.txt",
       "  # From the platform, map #1.\nface: front\nsegments: 7\n\n  .A  .B\n.   .C  .\n  .   .\n",
     )
-    write_file("rear.txt", "segments:7\n-----\n  face:  rear \n  .B  .A\n*   .C  .\n  .   .\n")
-    expect run_command("front.txt rear.txt") == CommandResult { stdout: expected }
+    write_file("under.txt", "segments:7\n-----\n  face:  rear \n  .B  .A\n*   .C  .\n  .   .\n")
+    expect run_command("over.txt under.txt") == CommandResult { stdout: expected }
   })
 }
 
@@ -249,7 +229,7 @@ test "a partial map gives its own count, and the first map needn't be a front vi
       (-2,1)
 
     """
-  with_tool(() => {
+  with_maps(() => {
     write_file("layout.txt", "  .B  .A\n?   .C  .\n  .   .\n")
     write_file("under.txt", "face: rear\nsegments: 4\n  .B  .A\n*   ?C  -\n")
     write_file("over.txt", "face: front\n  .A  .B\n.   .C  *\n")
@@ -258,21 +238,20 @@ test "a partial map gives its own count, and the first map needn't be a front vi
 }
 
 test "a face doesn't settle ambiguous marks" with scenarios {
-  with_tool(() => {
-    write_file("front.txt", "face: front\n  .A  .B\n.   .C  .\n  .   .\n")
-    write_file("rear.txt", "face: rear\n  .B  .A\n*   .   .\n  .   .\n")
-    expect run_command("front.txt rear.txt") == refusal(
-      "rear.txt: its marks leave the orientation ambiguous; show three that aren't in a line"
+  with_maps(() => {
+    write_file("over.txt", "face: front\n  .A  .B\n.   .C  .\n  .   .\n")
+    write_file("under.txt", "face: rear\n  .B  .A\n*   .   .\n  .   .\n")
+    expect run_command("over.txt under.txt") == refusal(
+      "under.txt: its marks leave the orientation ambiguous; show three that aren't in a line"
     )
   })
 }
 
 test "a missing file or a wrong command line exits with 2" with scenarios {
-  with_tool(() => {
-    expect run_command("none")
-      == CommandResult { exit_code: 2, stderr: "honeycomb: none: no such file or folder\n" }
+  with_maps(() => {
+    expect run_command("none") == file_error("none: no such file or folder")
     expect run_command("").exit_code == 2
-    expect run_command("front --turn 6").exit_code == 2
+    expect run_command("top.txt --turn 6").exit_code == 2
     expect run_command("--help").stdout.contains("usage")
   })
 }
@@ -305,7 +284,7 @@ test "long lists wrap after eight, and keep their coordinates in a flipped view"
       (1,0) (3,0) (5,0) (7,0) (9,0)
 
     """
-  with_tool(() => {
+  with_maps(() => {
     write_file("west", ".A  *B{"  * ".repeat(8)}\n  ?C{"  ? ".repeat(9)}\n")
     write_file("below", "{".   ".repeat(8)}.B  *A\n{" ".repeat(34)}.C\n")
     expect run_command("west below --flip").stdout.cut_text("\n\n").1 == expected

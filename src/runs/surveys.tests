@@ -2,7 +2,7 @@
 
 import random { Rng }
 import server/scenarios { CommandResult, read_file, run_command, write_file }
-import ./main
+import ./helpers { refusal, with_files }
 import ./model { Cell, Sheet, Side, Spot }
 
 fn one_of(edit rng: Rng, chances: [F64]) -> F64 { chances[rng.below(chances.size)] }
@@ -103,7 +103,7 @@ fn expect_as_modeled(seed: u64) -> Text {
   view = any_side(edit rng)
   result = run_on(sheets, view)
   survey = model.survey(sheets) catch refused {
-    expect result == CommandResult { exit_code: 1, stderr: "honeycomb: {refused.message}\n" }
+    expect result == refusal(refused.message)
     return result.stderr
   }
 
@@ -131,7 +131,7 @@ fn expect_as_modeled(seed: u64) -> Text {
 
 test "a drawn survey gets the model's report, or its refusal" (seed: u64) with scenarios {
   set_time_limit(120s)
-  scenarios.run(main.main, autostart: false, () => { _ = expect_as_modeled(seed) })
+  with_files([], () => { _ = expect_as_modeled(seed) })
 }
 
 // Whether a list with this heading runs to a second line.
@@ -144,7 +144,7 @@ fn has_long_list(report: Str, heading: Str) -> Bool {
 
 test "the drawn surveys reach each kind of report and refusal" with scenarios {
   set_time_limit(120s)
-  scenarios.run(main.main, autostart: false, () => {
+  with_files([], () => {
     printed = List.filled_by(100, seed => expect_as_modeled(u64(seed)))
     for heading in ["Batch 1", "Batch 2", "Batch 3", "Clean in", "Not seen in"] {
       expect printed.any(text => has_long_list(text, heading) and text.contains("Honeycomb, flip"))
@@ -168,7 +168,7 @@ test "with spares, a drawn survey gets the model's batches" (seed: u64) with sce
   view = any_side(edit rng)
   spares = [1, 2, 3, 4, 7, 15, 100][rng.below(7)]
   survey = model.survey(sheets) catch _ { return }
-  scenarios.run(main.main, autostart: false, () => {
+  with_files([], () => {
     expect run_on(sheets, view, "--spares {spares}")
       == CommandResult { stdout: survey.report(survey.plan_for(spares), view) }
   })
@@ -193,7 +193,7 @@ test "after a log, a drawn survey gets the model's report and saved map" (seed: 
   before = model.survey(sheets) catch _ { return }
   cleaned = before.due().filter(_ => rng.chance(0.3))
   survey = before.after_cleaning(cleaned)
-  scenarios.run(main.main, autostart: false, () => {
+  with_files([], () => {
     write_list(edit rng, "log", cleaned)
     result = run_on(sheets, view, "{spares_option} --cleaned log --save next")
     plan = if spares is some(count) {
@@ -251,7 +251,7 @@ test "with an urgent list, a drawn survey gets the model's report and the same s
   oil = one_of(edit rng, [0.02, 0.1, 0.5, 1.0])
   urgent = before.spots().filter(_ => rng.chance(oil))
   survey = before.after_cleaning(cleaned).with_urgent("oil", urgent)
-  scenarios.run(main.main, autostart: false, () => {
+  with_files([], () => {
     write_list(edit rng, "log", cleaned)
     write_list(edit rng, "oil", urgent)
     usual = run_on(sheets, view, "{spares_option} --cleaned log --save usual")
@@ -295,7 +295,7 @@ test "splitting a log or an urgent list changes neither the batches nor the save
   survey = model.survey(sheets) catch _ { return }
   cleaned = survey.due().filter(_ => rng.chance(0.3))
   urgent = survey.spots().filter(_ => rng.chance(0.3))
-  scenarios.run(main.main, autostart: false, () => {
+  with_files([], () => {
     write_list(edit rng, "log", cleaned)
     write_list(edit rng, "oil", urgent)
     whole = run_on(sheets, view, "{spares_option} --cleaned log --urgent oil --save whole")
@@ -333,7 +333,7 @@ test "with lists that may be empty or given twice, a drawn survey gets the model
     survey = survey.with_urgent("oil{i}", lists[i])
   }
 
-  scenarios.run(main.main, autostart: false, () => {
+  with_files([], () => {
     write_file("log", "")
     for i, list in lists { write_list(edit rng, "oil{i}", list) }
     expect run_on(sheets, view, options)

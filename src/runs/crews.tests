@@ -3,7 +3,7 @@
 
 import math { pi }
 import server/scenarios { run_command, write_file }
-import ./main
+import ./helpers { with_files }
 
 table Reading | symbol: Str {
   not_seen    | "?"
@@ -103,7 +103,7 @@ fn expect_safe(batches: [List<Text>], symbols: [Text]) {
 
 test "crews on any side get the model's honeycomb, and the same safe batches" (crews: [Crew; 3])
     with scenarios {
-  scenarios.run(main.main, autostart: false, () => {
+  with_files([], () => {
     write_file("layout", written(List.filled(18, "?"), false, 0))
     for i, crew in crews { write_file("{i}", written(symbols_of(crew), false, 0)) }
     from_front = run_command("layout 0 1 2")
