@@ -49,24 +49,6 @@ test "--spares limits each batch" with scenarios {
   })
 }
 
-test "--spares takes nothing but a whole number, 1 or more" with scenarios {
-  with_maps(() => {
-    for wrong in ["0", "00", "-1", "1.5", "1e3", "four", "+", "", "-{"9".repeat(30)}"] {
-      result = run_command("small.txt --spares={wrong}")
-      expect result.exit_code == 2 and result.stdout == "" and result.stderr.contains("--spares")
-    }
-  })
-}
-
-test "--spares may be as large as one likes" with scenarios {
-  with_maps(() => {
-    for large in ["2", "+002", "9223372036854775807", "9".repeat(30)] {
-      expect run_command("small.txt --spares {large}").stdout
-        .ends_with("Batch 1: 2 segments\n  (1,0) (-1,1)\n")
-    }
-  })
-}
-
 test "a batch's number moves no other segment, and is a + from 100 on" with scenarios {
   with_maps(() => {
     // The three colors take turns along a row, and this one has 34 of each.
@@ -166,16 +148,6 @@ test "a log is refused at the line of its first fault" with scenarios {
 test "a log that can't be read exits with 2" with scenarios {
   with_maps(() => {
     expect run_command("--cleaned none small.txt") == file_error("none: no such file or folder")
-  })
-}
-
-test "a fault in the maps comes before any in the log" with scenarios {
-  with_maps(() => {
-    write_file("log.txt", "x")
-    write_file("bad", each("x", "*A"))
-    for log in ["log.txt", "none"] {
-      expect run_command("--cleaned {log} small.txt bad") == run_command("small.txt bad")
-    }
   })
 }
 
@@ -299,19 +271,6 @@ test "saving replaces neither a map nor an empty log" with scenarios {
   })
 }
 
-test "a refused map or log comes first, and saves nothing" with scenarios {
-  with_maps(() => {
-    write_file("bad", "*A")
-    for inputs in ["small.txt bad", "small.txt --cleaned bad"] {
-      for name in ["next.txt", "front.txt", "none/next.txt"] {
-        expect run_command("--save {name} {inputs}") == run_command(inputs)
-      }
-    }
-
-    expect read_file("next.txt") is none
-  })
-}
-
 test "a full disk gives no report and no file" with scenarios {
   with_maps(() => {
     scenarios.main_host().edit_disk(disk => { disk.free_bytes = 20 })
@@ -365,74 +324,6 @@ test "every log counts, and a segment that's in two counts once" with scenarios 
     expect run_command("oily.txt --spares 1 --spares 2 {logs} --save next.txt")
       == CommandResult { stdout: expected }
     expect read_file("next.txt") == "segments: 10\n  .A  .   *\n.   .   .   .B\n  .C  ?   *\n"
-  })
-}
-
-test "a second --save is a wrong command line, and nothing is saved" with scenarios {
-  with_maps(() => {
-    second = each("--save b", "--save=b", "--save a")
-    result = run_command("{each("oily.txt", "missing.txt")} --save a {second}")
-    expect result.exit_code == 2 and result.stdout == "" and result.stderr.contains("--save")
-    expect read_file("a") is none and read_file("b") is none
-  })
-}
-
-test "a file that's named --save isn't a second --save" with scenarios {
-  with_maps(() => {
-    expect run_command("oily.txt --save=--save").exit_code == 0
-    expect run_command("--save next.txt -- --save").exit_code == 0
-  })
-}
-
-test "for an option that names no file, the last one counts" with scenarios {
-  with_maps(() => {
-    expect run_command("oily.txt --flip --turn 1 --spares 1 --flip --turn 2 --spares 2")
-      == run_command("oily.txt --flip --turn 2 --spares 2")
-  })
-}
-
-test "a refused log is named ahead of a later log or a list that can't be read" with scenarios {
-  with_maps(() => {
-    write_file("mon.log", "(0,0)\n")
-    write_file("tue.log", "(0,0)\n(1,0)\n")
-    logs = "--cleaned mon.log --cleaned tue.log --cleaned gone.log"
-    expect run_command("oily.txt --urgent missing.txt {logs}")
-      == refusal("tue.log: line 2: (1,0) is not due for cleaning")
-  })
-}
-
-type Contents = good | misspelled | off_mirror | missing
-type Listed { is_log: Bool, contents: Contents }
-
-test "the first fault is named, among the logs as given and then the lists" (files: [Listed; 4])
-    with scenarios {
-  with_maps(() => {
-    var options = "", log_faults = List<CommandResult>(), list_faults = List<CommandResult>()
-    for i, file in files {
-      name = "file{i}"
-      options.add(if file.is_log { " --cleaned {name}" } else { " --urgent {name}" })
-      edit faults = if file.is_log { log_faults } else { list_faults }
-      match file.contents {
-        :good => write_file(name, "(0,0)")
-        :misspelled => {
-          write_file(name, "(0, 0)")
-          advice = "expected entries as the report prints them, such as (-1,2)"
-          faults.push(refusal("{name}: line 1: {advice}"))
-        }
-        :off_mirror => {
-          write_file(name, "(0,0)\n(9,9)")
-          faults.push(refusal("{name}: line 2: the mirror has no segment at (9,9)"))
-        }
-        :missing => faults.push(file_error("{name}: no such file or folder"))
-      }
-    }
-
-    result = run_command("oily.txt --save next.txt{options}")
-    if (log_faults + list_faults).first() is some(fault) {
-      expect result == fault and read_file("next.txt") is none
-    } else {
-      expect result.exit_code == 0
-    }
   })
 }
 

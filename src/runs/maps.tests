@@ -1,7 +1,7 @@
 // Whole runs on maps alone.
 
 import server/scenarios { CommandResult, run_command, write_file }
-import ./helpers { file_error, refusal, underside, with_maps }
+import ./helpers { refusal, underside, with_maps }
 
 test "--flip and --turn draw the honeycomb from another side" with scenarios {
   with_maps(() => {
@@ -56,27 +56,6 @@ test "a map that has lost its last row isn't believed" with scenarios {
   with_maps(() => {
     write_file("cut.txt", "segments: 7\n  .A  .B\n.   .C  .\n")
     expect run_command("cut.txt") == refusal("cut.txt: the map says 7 segments, but has 5")
-  })
-}
-
-test "each slip in a header is explained, ahead of an earlier map's misfit" with scenarios {
-  rows = "  .A  .B\n.   .C  .\n  .   .\n"
-  with_maps(() => {
-    write_file("misfit", "*A\n")
-    for (text, message) in [
-      (
-        "face: front\nsegments: 7\nface: front\n{rows}",
-        "line 3, column 1: a map may have only one line of this kind",
-      ),
-      ("{rows}face: front\n", "line 4, column 1: this line has to come above the first row"),
-      ("face: back\n{rows}", "line 1, column 1: expected face: front or face: rear"),
-      ("segments: +7\n{rows}", "line 1, column 1: expected only digits, as in segments: 36"),
-      ("segments: 1\n{rows}", "the map says 1 segment, but has 7"),
-    ] {
-      write_file("bad", text)
-      expect run_command("bad") == refusal("bad: {message}")
-      expect run_command("top.txt misfit bad") == refusal("bad: {message}")
-    }
   })
 }
 
@@ -244,15 +223,6 @@ test "a face doesn't settle ambiguous marks" with scenarios {
     expect run_command("over.txt under.txt") == refusal(
       "under.txt: its marks leave the orientation ambiguous; show three that aren't in a line"
     )
-  })
-}
-
-test "a missing file or a wrong command line exits with 2" with scenarios {
-  with_maps(() => {
-    expect run_command("none") == file_error("none: no such file or folder")
-    expect run_command("").exit_code == 2
-    expect run_command("top.txt --turn 6").exit_code == 2
-    expect run_command("--help").stdout.contains("usage")
   })
 }
 

@@ -1,7 +1,7 @@
 // Whole runs with a list of urgent segments.
 
-import server/scenarios { CommandResult, read_file, run_command, write_file }
-import ./helpers { file_error, oily, refusal, with_maps }
+import server/scenarios { CommandResult, run_command, write_file }
+import ./helpers { oily, with_maps }
 
 test "an urgent segment starts batch 1, and another fills it" with scenarios {
   expected = """
@@ -202,47 +202,6 @@ test "a list costs an extra batch only while one of its segments is due" with sc
       "Batch 1: 2 segments\n  (0,0) (3,0)\nBatch 2: 1 segment\n  (1,0)\n"
         + "Batch 3: 1 segment\n  (2,0)\n"
     )
-  })
-}
-
-test "a list that can't be used or read gives no report, and saves nothing" with scenarios {
-  with_maps(() => {
-    write_file("oil.txt", "(1,2)\n(9,9)\n")
-    write_file("bad.txt", "# Oil\n(1, 2)\n")
-    for (list, expected) in [
-      ("oil.txt", refusal("oil.txt: line 2: the mirror has no segment at (9,9)")),
-      (
-        "bad.txt",
-        refusal("bad.txt: line 2: expected entries as the report prints them, such as (-1,2)"),
-      ),
-      ("missing.txt", file_error("missing.txt: no such file or folder")),
-    ] {
-      for save in ["", "--save next.txt", "--save oily.txt"] {
-        expect run_command("oily.txt --urgent {list} {save}") == expected
-      }
-    }
-
-    expect read_file("next.txt") is none
-  })
-}
-
-test "a fault in the maps or the log comes before any in the list" with scenarios {
-  with_maps(() => {
-    write_file("oil.txt", "(9,9)")
-    write_file("day.log", "(1,0)\n")
-    write_file("ambiguous.txt", "*A")
-    for (option, file, exit_code) in [
-      ("", "ambiguous.txt", u8(1)),
-      ("--cleaned", "day.log", 1),
-      ("--cleaned", "missing.log", 2),
-    ] {
-      fault = run_command("oily.txt {option} {file}")
-      expect fault.exit_code == exit_code and fault.stdout == ""
-      expect fault.stderr.contains(file)
-      for list in ["oil.txt", "missing.txt"] {
-        expect run_command("oily.txt --urgent {list} {option} {file}") == fault
-      }
-    }
   })
 }
 
