@@ -1,4 +1,4 @@
-// Whole runs with a list of urgent segments.
+// What --urgent does to the batches and the report.
 
 import server/scenarios { CommandResult, run_command, write_file }
 import ./helpers { oily, with_maps }
