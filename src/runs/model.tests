@@ -229,7 +229,7 @@ fn by_remainder(spots: [Spot]) -> List<Spot> {
 }
 
 // With spares, or an urgent segment that's due, there's just one right plan.
-pub fn Survey.plan_for(self, spares: Int) -> List<List<Spot>> {
+fn Survey.plan_for(self, spares: Int) -> List<List<Spot>> {
   due = @due()
   urgent = due.filter(at => @urgent.has(at))
   var plan = List<List<Spot>>(), waiting = by_remainder(due.filter(at => not urgent.has(at)))
@@ -251,7 +251,7 @@ pub fn Survey.plan_for(self, spares: Int) -> List<List<Spot>> {
 
 // Without spares the spec allows many plans. So this takes the one that a report lists, and expects
 // it to be safe and as short as any.
-pub fn Survey.plan_in(self, report: Str) -> List<List<Spot>> {
+fn Survey.plan_in(self, report: Str) -> List<List<Spot>> {
   due = @due()
   lists = report.split_text("\nBatch ").list()[1..].map(list => list.words().list())
   plan = lists.map(words => due.filter(at => words.has(at.name())))
@@ -259,6 +259,14 @@ pub fn Survey.plan_in(self, report: Str) -> List<List<Spot>> {
   expect plan.all(batch => batch.all(a => not batch.any(b => a.touches(b))))
   expect plan.size == fewest_batches(due)
   plan
+}
+
+// Returns the plan that the program should print. It's taken from `report` only where the rules
+// allow more than one.
+pub fn Survey.plan(self, spares: Int?, report: Str) -> List<List<Spot>> {
+  due = @due()
+  if spares is some(count) { return @plan_for(count) }
+  if due.any(at => @urgent.has(at)) { @plan_for(due.size) } else { @plan_in(report) }
 }
 
 // Returns the file that --save should write, if these were the survey's sheets.

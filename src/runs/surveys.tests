@@ -3,9 +3,9 @@
 import random { Rng }
 import server/scenarios { CommandResult, read_file, run_command, write_file }
 import ./helpers { refusal, with_files }
-import ./model { Cell, Sheet, Side, Spot }
+import ./model { Cell, Sheet, Side, Spot, Survey }
 
-fn one_of(edit rng: Rng, chances: [F64]) -> F64 { chances[rng.below(chances.size)] }
+fn one_of<T: Copy>(edit rng: Rng, choices: [T]) -> T { choices[rng.below(choices.size)] }
 
 fn any_side(edit rng: Rng) -> Side { Side { is_flipped: rng.chance(0.5), turns: rng.below(6) } }
 
@@ -107,7 +107,7 @@ fn expect_as_modeled(seed: u64) -> Text {
     return result.stderr
   }
 
-  plan = survey.plan_in(result.stdout)
+  plan = survey.plan(none, result.stdout)
   expect result == CommandResult { stdout: survey.report(plan, view) }
 
   // The faces and counts made no difference to the report.
@@ -161,21 +161,44 @@ test "the drawn surveys reach each kind of report and refusal" with scenarios {
   })
 }
 
-test "with spares, a drawn survey gets the model's batches" (seed: u64) with scenarios {
-  set_time_limit(120s)
+// Sheets that the model accepts, what it makes of them, and the view and spares to run them with.
+type Trial { sheets: List<Sheet>, survey: Survey, view: Side, spares: Int? }
+
+// Mostly a few spares, and sometimes more than a batch could use.
+const spare_counts: List<Int> = [1, 2, 3, 4, 5, 6, 7, 8, 15, 100]
+
+// Runs a scene on a random trial, unless the model refuses its sheets.
+fn with_trial(seed: u64, chance_of_spares: F64, scene: fn(edit Rng, Trial)) {
   var rng = random.new(seed)
   sheets = any_sheets(edit rng)
   view = any_side(edit rng)
-  spares = [1, 2, 3, 4, 7, 15, 100][rng.below(7)]
+  spares = if rng.chance(chance_of_spares) { one_of(edit rng, spare_counts) } else { none }
   survey = model.survey(sheets) catch _ { return }
-  with_files([], () => {
-    expect run_on(sheets, view, "--spares {spares}")
-      == CommandResult { stdout: survey.report(survey.plan_for(spares), view) }
+  with_files([], () => scene(edit rng, Trial { sheets, survey, view, spares }))
+}
+
+fn Trial.spares_option(self) -> Text { @spares.map(count => "--spares {count}") else "" }
+
+fn Trial.run(self, options: Str = "") -> CommandResult {
+  run_on(@sheets, @view, "{@spares_option()} {options}")
+}
+
+// Runs a saved map alone, with the same view and spares.
+fn Trial.run_saved(self, name: Str, options: Str = "") -> CommandResult {
+  run_command("{name} {view_options(@view)} {@spares_option()} {options}")
+}
+
+test "with spares, a drawn survey gets the model's batches" (seed: u64) with scenarios {
+  set_time_limit(120s)
+  with_trial(seed, chance_of_spares: 1.0, (edit _rng, trial) => {
+    result = trial.run()
+    plan = trial.survey.plan(trial.spares, result.stdout)
+    expect result == CommandResult { stdout: trial.survey.report(plan, trial.view) }
   })
 }
 
 // Writes a log or an urgent list in any order, with some entries twice.
-fn write_list(edit rng: Rng, name: Str, spots: [Spot]) {
+fn write_entries(edit rng: Rng, name: Str, spots: [Spot]) {
   var entries = spots.flat_map(at => List.filled(rng.between(1, 2), at.name()))
   rng.shuffle(edit entries)
   spaces = [" ", "\t", "\n", "\r\n", "\n\n# (0,0)\n  "]
@@ -185,28 +208,17 @@ fn write_list(edit rng: Rng, name: Str, spots: [Spot]) {
 test "after a log, a drawn survey gets the model's report and saved map" (seed: u64)
     with scenarios {
   set_time_limit(120s)
-  var rng = random.new(seed)
-  sheets = any_sheets(edit rng)
-  view = any_side(edit rng)
-  spares = if rng.chance(0.5) { rng.between(1, 8) } else { none }
-  spares_option = spares.map(count => "--spares {count}") else ""
-  before = model.survey(sheets) catch _ { return }
-  cleaned = before.due().filter(_ => rng.chance(0.3))
-  survey = before.after_cleaning(cleaned)
-  with_files([], () => {
-    write_list(edit rng, "log", cleaned)
-    result = run_on(sheets, view, "{spares_option} --cleaned log --save next")
-    plan = if spares is some(count) {
-      survey.plan_for(count)
-    } else {
-      survey.plan_in(result.stdout)
-    }
-
-    expect result == CommandResult { stdout: survey.report(plan, view) }
-    expect read_file("next") == survey.saved(sheets)
+  with_trial(seed, chance_of_spares: 0.5, (edit rng, trial) => {
+    cleaned = trial.survey.due().filter(_ => rng.chance(0.3))
+    survey = trial.survey.after_cleaning(cleaned)
+    write_entries(edit rng, "log", cleaned)
+    result = trial.run("--cleaned log --save next")
+    plan = survey.plan(trial.spares, result.stdout)
+    expect result == CommandResult { stdout: survey.report(plan, trial.view) }
+    expect read_file("next") == survey.saved(trial.sheets)
 
     // Read alone, it gives the same honeycomb, coordinates and batches.
-    again = run_command("next {spares_option} {view_options(view)}").stdout
+    again = trial.run_saved("next").stdout
     expect again.split_text("\n\n").list()[1..3] == result.stdout.split_text("\n\n").list()[1..3]
     for heading in ["Not seen in any map", "Cleaning batches"] {
       expect again.cut_text(heading).1 == result.stdout.cut_text(heading).1
@@ -241,35 +253,23 @@ test "with an urgent list, a drawn survey gets the model's report and the same s
   seed: u64,
 ) with scenarios {
   set_time_limit(120s)
-  var rng = random.new(seed)
-  sheets = any_sheets(edit rng)
-  view = any_side(edit rng)
-  spares = if rng.chance(0.5) { rng.between(1, 8) } else { none }
-  spares_option = spares.map(count => "--spares {count}") else ""
-  before = model.survey(sheets) catch _ { return }
-  cleaned = before.due().filter(_ => rng.chance(0.2))
-  oil = one_of(edit rng, [0.02, 0.1, 0.5, 1.0])
-  urgent = before.spots().filter(_ => rng.chance(oil))
-  survey = before.after_cleaning(cleaned).with_urgent("oil", urgent)
-  with_files([], () => {
-    write_list(edit rng, "log", cleaned)
-    write_list(edit rng, "oil", urgent)
-    usual = run_on(sheets, view, "{spares_option} --cleaned log --save usual")
-    result = run_on(sheets, view, "{spares_option} --cleaned log --save next --urgent oil")
+  with_trial(seed, chance_of_spares: 0.5, (edit rng, trial) => {
+    cleaned = trial.survey.due().filter(_ => rng.chance(0.2))
+    oil = one_of(edit rng, [0.02, 0.1, 0.5, 1.0])
+    urgent = trial.survey.spots().filter(_ => rng.chance(oil))
+    survey = trial.survey.after_cleaning(cleaned).with_urgent("oil", urgent)
+    write_entries(edit rng, "log", cleaned)
+    write_entries(edit rng, "oil", urgent)
+    usual = trial.run("--cleaned log --save usual")
+    result = trial.run("--cleaned log --save next --urgent oil")
     for at in urgent { expect is_accounted_for(result.stdout, at) }
 
-    plan = if survey.due().any(at => urgent.has(at)) {
-      survey.plan_for(spares else survey.due().size)
-    } else if spares is some(count) {
-      before.after_cleaning(cleaned).plan_for(count)
-    } else {
-      survey.plan_in(usual.stdout)
-    }
-
-    expect result == CommandResult { stdout: survey.report(plan, view) }
+    // Where the program has a choice of plans, it has to choose as it does without the list.
+    plan = survey.plan(trial.spares, usual.stdout)
+    expect result == CommandResult { stdout: survey.report(plan, trial.view) }
     expect read_file("next") == read_file("usual")
 
-    again = run_command("next {spares_option} --urgent oil {view_options(view)}").stdout
+    again = trial.run_saved("next", "--urgent oil").stdout
     expect again.cut_text("Cleaning batches").1 == result.stdout.cut_text("Cleaning batches").1
   })
 }
@@ -281,29 +281,24 @@ fn write_split(edit rng: Rng, option: Str, spots: [Spot]) -> List<Text> {
     for _ in 0..rng.between(1, 2) { parts[rng.below(parts.size)].push(at) }
   }
 
-  for i, part in parts { write_list(edit rng, "{option}{i}", part) }
+  for i, part in parts { write_entries(edit rng, "{option}{i}", part) }
   List.filled_by(parts.size, i => "--{option} {option}{i}")
 }
 
 test "splitting a log or an urgent list changes neither the batches nor the saved map" (seed: u64)
     with scenarios {
   set_time_limit(120s)
-  var rng = random.new(seed)
-  sheets = any_sheets(edit rng)
-  view = any_side(edit rng)
-  spares_option = if rng.chance(0.5) { "--spares {rng.between(1, 8)}" } else { "" }
-  survey = model.survey(sheets) catch _ { return }
-  cleaned = survey.due().filter(_ => rng.chance(0.3))
-  urgent = survey.spots().filter(_ => rng.chance(0.3))
-  with_files([], () => {
-    write_list(edit rng, "log", cleaned)
-    write_list(edit rng, "oil", urgent)
-    whole = run_on(sheets, view, "{spares_option} --cleaned log --urgent oil --save whole")
+  with_trial(seed, chance_of_spares: 0.5, (edit rng, trial) => {
+    cleaned = trial.survey.due().filter(_ => rng.chance(0.3))
+    urgent = trial.survey.spots().filter(_ => rng.chance(0.3))
+    write_entries(edit rng, "log", cleaned)
+    write_entries(edit rng, "oil", urgent)
+    whole = trial.run("--cleaned log --urgent oil --save whole")
 
     var options = write_split(edit rng, "cleaned", cleaned)
     options += write_split(edit rng, "urgent", urgent)
     rng.shuffle(edit options)
-    split = run_on(sheets, view, "{spares_option} {options.join(" ")} --save split")
+    split = trial.run("{options.join(" ")} --save split")
 
     expect whole.exit_code == 0 and split.exit_code == 0
     expect split.stdout.cut_text("Cleaning batches").1
@@ -316,27 +311,23 @@ test "with lists that may be empty or given twice, a drawn survey gets the model
   seed: u64,
 ) with scenarios {
   set_time_limit(120s)
-  var rng = random.new(seed)
-  sheets = any_sheets(edit rng)
-  view = any_side(edit rng)
-  spares = rng.between(1, 8)
-  var survey = model.survey(sheets) catch _ { return }
-  lists = List.filled_by(3, _ => {
-    oil = one_of(edit rng, [0.0, 0.0, 0.1, 1.0])
-    survey.spots().filter(_ => rng.chance(oil))
-  })
+  with_trial(seed, chance_of_spares: 1.0, (edit rng, trial) => {
+    lists = List.filled_by(3, _ => {
+      oil = one_of(edit rng, [0.0, 0.0, 0.1, 1.0])
+      trial.survey.spots().filter(_ => rng.chance(oil))
+    })
 
-  var options = "--spares {spares} --cleaned log"
-  for _ in 0..rng.between(1, 5) {
-    i = rng.below(lists.size)
-    options.add(" --urgent oil{i}")
-    survey = survey.with_urgent("oil{i}", lists[i])
-  }
+    var survey = copy trial.survey, options = "--cleaned log"
+    for _ in 0..rng.between(1, 5) {
+      i = rng.below(lists.size)
+      options.add(" --urgent oil{i}")
+      survey = survey.with_urgent("oil{i}", lists[i])
+    }
 
-  with_files([], () => {
     write_file("log", "")
-    for i, list in lists { write_list(edit rng, "oil{i}", list) }
-    expect run_on(sheets, view, options)
-      == CommandResult { stdout: survey.report(survey.plan_for(spares), view) }
+    for i, list in lists { write_entries(edit rng, "oil{i}", list) }
+    result = trial.run(options)
+    plan = survey.plan(trial.spares, result.stdout)
+    expect result == CommandResult { stdout: survey.report(plan, trial.view) }
   })
 }
