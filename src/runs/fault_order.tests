@@ -25,6 +25,17 @@ test "each slip in a header is explained, ahead of an earlier map's misfit" with
   })
 }
 
+test "every map is read before any is lined up" with scenarios {
+  message = "a blank line, a comment or a ruled line can't come between rows"
+  with_maps(() => {
+    write_file("first.txt", "  .A  .B\n.   .C  *\n  .   .\n")
+    write_file("misfit.txt", ".A  .B  .C\n")
+    write_file("blank.txt", "  .A  .B\n\n.   .C  .\n")
+    expect run_command("first.txt misfit.txt blank.txt")
+      == refusal("blank.txt: line 2, column 1: {message}")
+  })
+}
+
 test "a fault in the maps comes before any in the log" with scenarios {
   with_maps(() => {
     write_file("log.txt", "x")
@@ -131,5 +142,14 @@ test "a list that can't be used or read gives no report, and saves nothing" with
     }
 
     expect read_file("next.txt") is none
+  })
+}
+
+test "an urgent list's bad comment is named ahead of a map that can't be saved" with scenarios {
+  with_maps(() => {
+    write_file("first.txt", "  .A  .B\n.   .C  *\n  .   .\n")
+    write_file("oil.txt", "# Oil\n(1,1) # from the crane\n")
+    expect run_command("first.txt --urgent oil.txt --save first.txt")
+      == refusal("oil.txt: line 2, column 7: # starts a comment, which needs a line of its own")
   })
 }

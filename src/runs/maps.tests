@@ -167,3 +167,46 @@ test "a face doesn't settle ambiguous marks" with scenarios {
     )
   })
 }
+
+test "a map may have a byte order mark, CR LF, a ruled line and a row of gaps" with scenarios {
+  expected = """
+    Maps
+      gaps.txt: as drawn
+
+    Honeycomb, as drawn: 5 clean (.), 0 dirty (*), 1 not seen (?)
+
+    .A  .B
+      .C  ?
+    -
+      .   .
+
+    Not seen in any map: 1 segment
+      (1,1)
+
+    No segment is due for cleaning.
+
+    """
+  with_maps(() => {
+    rows = ".A  .B\r\n  .C  ?\r\n-   -\r\n  .   .\r\n\r\n"
+    write_file("gaps.txt", "\u{feff}# Mañana\r\n-----\r\nsegments: 006\r\n{rows}")
+    expect run_command("gaps.txt") == CommandResult { stdout: expected }
+  })
+}
+
+test "a segment that the first map lacks is refused, even if it wasn't seen" with scenarios {
+  with_maps(() => {
+    write_file("over.txt", "  .A  .B\n.   .C  *\n  .   .\n")
+    write_file("under.txt", "# From underneath\n  .B  .A  ?\n*   .C  .\n")
+    expect run_command("over.txt under.txt")
+      == refusal("under.txt: line 2, column 11: the first map has no segment there")
+  })
+}
+
+test "marks in a line can be ambiguous, even on the only map" with scenarios {
+  with_maps(() => {
+    write_file("line.txt", ".A  .B  .C\n  *\n")
+    expect run_command("line.txt") == refusal(
+      "line.txt: its marks leave the orientation ambiguous; show three that aren't in a line"
+    )
+  })
+}

@@ -95,3 +95,30 @@ test "long lists wrap after eight, and keep their coordinates in a flipped view"
     expect run_command("west below --flip").stdout.cut_text("\n\n").1 == expected
   })
 }
+
+test "the coordinates start at the mark that's first in the alphabet" with scenarios {
+  expected = """
+    Maps
+      over.txt: as drawn
+      under.txt: flipped
+
+    Honeycomb, as drawn: 4 clean (.), 2 dirty (*), 0 not seen (?)
+
+    .M  .   *
+      *   .   .K
+
+    Cleaning batches
+
+    .M  .   1
+      1   .   .K
+
+    Batch 1: 2 segments
+      (0,-1) (-2,0)
+
+    """
+  with_maps(() => {
+    write_file("over.txt", ".M  .   ?\n  *   .   .K\n")
+    write_file("under.txt", "  *   .   .M\n.K  ?   ?\n")
+    expect run_command("over.txt under.txt") == CommandResult { stdout: expected }
+  })
+}

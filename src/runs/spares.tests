@@ -59,3 +59,31 @@ test "a batch's number moves no other segment, and is a + from 100 on" with scen
     expect report.ends_with("Batch 102: 1 segment\n  (101,0)\n")
   })
 }
+
+test "a batch takes all that it can, however few that leaves for the next" with scenarios {
+  expected = """
+    Maps
+      row.txt: as drawn
+
+    Honeycomb, as drawn: 10 clean (.), 10 dirty (*), 0 not seen (?)
+
+    *A  .B  *   .   *   .   *   .   *   .   *   .   *   .   *   .   *   .   *
+      .C
+
+    Cleaning batches
+
+    1A  .B  1   .   1   .   1   .   1   .   1   .   1   .   2   .   1   .   1
+      .C
+
+    Batch 1: 9 segments
+      (0,0) (2,0) (4,0) (6,0) (8,0) (10,0) (12,0) (16,0)
+      (18,0)
+    Batch 2: 1 segment
+      (14,0)
+
+    """
+  with_maps(() => {
+    write_file("row.txt", "*A  .B  {"*   .   ".repeat(8)}*\n  .C\n")
+    expect run_command("row.txt --spares +09") == CommandResult { stdout: expected }
+  })
+}

@@ -366,3 +366,34 @@ test "an empty list's name is shown as a map's is, even if nothing is due" with 
     )
   })
 }
+
+test "a list with no segment due leaves the fewest batches" with scenarios {
+  expected = """
+    Maps
+      row.txt: as drawn
+
+    Honeycomb, as drawn: 1 clean (.), 4 dirty (*), 0 not seen (?)
+
+    *A  *B  *   *
+      .C
+
+    Urgent, but not due: 1 segment
+      (0,1)
+
+    Cleaning batches
+
+    1A  2B  1   2
+      .C
+
+    Batch 1: 2 segments
+      (0,0) (2,0)
+    Batch 2: 2 segments
+      (1,0) (3,0)
+
+    """
+  with_maps(() => {
+    write_file("row.txt", "*A  *B  *   *\n  .C\n")
+    write_file("oil.txt", "(0,1)\n")
+    expect run_command("row.txt --urgent oil.txt") == CommandResult { stdout: expected }
+  })
+}
