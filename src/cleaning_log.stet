@@ -1,22 +1,31 @@
 // The crew's log of the segments that were cleaned since the maps were made, and its list of
 // urgent ones, which is written the same way.
 
-import ./drawing { rows_of }
 import ./hex { Hex }
 import ./honeycomb { Condition }
+import ./text_lines { BadComment, rows_of, without_byte_order_mark, without_comment }
 
 pub type Kind = cleaned | urgent
 
 pub type Problem = not_an_entry | no_segment(Text) | not_due(Hex)
 
-pub data Fault { line: Int, problem: Problem }
+Problem is Shown {
+  fn text(self) -> Text {
+    match self {
+      :not_an_entry => "expected entries as the report prints them, such as (-1,2)"
+      :no_segment(entry) => "the mirror has no segment at {entry}"
+      :not_due(at) => "{at} is not due for cleaning"
+    }
+  }
+}
+
+pub type Fault = bad_comment(BadComment) | bad_entry(line: Int, Problem)
 
 Fault is Shown {
   fn text(self) -> Text {
-    match @problem {
-      :not_an_entry => "line {@line}: expected entries as the report prints them, such as (-1,2)"
-      :no_segment(entry) => "line {@line}: the mirror has no segment at {entry}"
-      :not_due(at) => "line {@line}: {at} is not due for cleaning"
+    match self {
+      :bad_comment(comment) => "{comment}"
+      :bad_entry(line, problem) => "line {line}: {problem}"
     }
   }
 }
@@ -102,15 +111,17 @@ pub fn parse(text: [u8], conditions: Map<Hex, Condition>, kind: Kind) -> Set<Hex
   }
 
   var listed = Set<Hex>(), line = 0
-  spec lines = drawing.without_byte_order_mark(text).parts('\n')
-  for whole_line in drawing.without_byte_order_mark(text).split('\n') {
+  spec lines = without_byte_order_mark(text).parts('\n')
+  for whole_line in without_byte_order_mark(text).split('\n') {
     invariant line >= 0 and line + _rest.remaining().size == lines.size
     invariant every i in 0..line { is_row_read(rows_of(text)[i], listed) }
 
     line += 1
-    row = drawing.without_comment(whole_line, line)
+    row = without_comment(whole_line, line) catch e { fail Fault.bad_comment(e) }
     prove row == rows_of(text)[line - 1]
-    add_entries(edit listed, row, conditions, kind) catch problem { fail Fault { line, problem } }
+    add_entries(edit listed, row, conditions, kind) catch problem {
+      fail Fault.bad_entry(line, problem)
+    }
   }
 
   listed

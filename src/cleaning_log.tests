@@ -1,3 +1,4 @@
+import ./drawing
 import ./mirror
 
 // Returns the segments that a log has, or why it's refused.

@@ -2,20 +2,13 @@
 
 import ./hex { Hex }
 import ./honeycomb { Condition, Face, Honeycomb, Mark, Segment, uses_each_letter_once }
+import ./text_lines { BadComment, Position, rows_of, without_byte_order_mark, without_comment }
 
 const pitch = 4            // Columns from one segment to the next in its row.
 const stagger = pitch / 2  // Columns from a segment to its neighbors above and below.
 
 // Stands where there's no segment, so that a row without any isn't taken for a stray blank line.
 const gap: u8 = '-'
-
-const byte_order_mark: [u8] = [0xEF, 0xBB, 0xBF]
-
-// Only LF ends a line here, but an editor may start a new one at any of these too.
-const other_line_breaks: List<Text> = ["\r", "\u{b}", "\u{c}", "\u{85}", "\u{2028}", "\u{2029}"]
-
-// A place in a text. Both numbers count from 1.
-pub data Position { line: Int, column: Int }
 
 // A map that was read from text. Its first segment is at the origin, and was written at `start`.
 pub data Drawing { map: Honeycomb, start: Position }
@@ -27,30 +20,27 @@ pub type Problem =
   | stray_mark
   | repeated_mark
   | missing_row
-  | run_on_comment
-  | trailing_comment
   | late_header
   | repeated_header
   | unknown_face
   | bad_count
 
 table Problem.message(self) -> Str {
-  :unknown_symbol   => "expected . for clean, * for dirty, ? for not seen or - for a gap"
-  :tab              => "a tab has no fixed width, so use spaces"
-  :off_grid         => "out of step: segments are 4 columns apart, and each row is staggered by 2"
-  :stray_mark       => "a mark's letter goes right after its segment, as in .A"
-  :repeated_mark    => "this mark is already on another segment"
-  :missing_row      => "a blank line, a comment or a ruled line can't come between rows"
-  :run_on_comment   => "this comment has a line break that isn't LF or CR LF"
-  :trailing_comment => "# starts a comment, which needs a line of its own"
-  :late_header      => "this line has to come above the first row"
-  :repeated_header  => "a map may have only one line of this kind"
-  :unknown_face     => "expected face: front or face: rear"
-  :bad_count        => "expected only digits, as in segments: 36"
+  :unknown_symbol  => "expected . for clean, * for dirty, ? for not seen or - for a gap"
+  :tab             => "a tab has no fixed width, so use spaces"
+  :off_grid        => "out of step: segments are 4 columns apart, and each row is staggered by 2"
+  :stray_mark      => "a mark's letter goes right after its segment, as in .A"
+  :repeated_mark   => "this mark is already on another segment"
+  :missing_row     => "a blank line, a comment or a ruled line can't come between rows"
+  :late_header     => "this line has to come above the first row"
+  :repeated_header => "a map may have only one line of this kind"
+  :unknown_face    => "expected face: front or face: rear"
+  :bad_count       => "expected only digits, as in segments: 36"
 }
 
 pub type ReadError =
   | no_segments
+  | bad_comment(BadComment)
   | misdrawn(Position, Problem)
   | miscounted(stated: Text, drawn: Int)
 
@@ -58,6 +48,7 @@ ReadError is Shown {
   fn text(self) -> Text {
     match self {
       :no_segments => "the map has no segments"
+      :bad_comment(comment) => "{comment}"
       :misdrawn(position, problem) => "{position}: {problem.message()}"
       :miscounted(stated, drawn) => {
         noun = if stated == "1" { "segment" } else { "segments" }
@@ -65,10 +56,6 @@ ReadError is Shown {
       }
     }
   }
-}
-
-Position is Shown {
-  fn text(self) -> Text { "line {@line}, column {@column}" }
 }
 
 // Returns where the segment at `at` was written.
@@ -137,16 +124,6 @@ spec fn are_marks_read(row: [u8], line: Int, marks: [Mark], start: Position?) ->
       }
     }
   }
-}
-
-pub spec fn is_comment(line: [u8]) -> Bool {
-  line.find('#') is some(first) and every i in 0..first { line[i].is_space() }
-}
-
-// Returns a text's lines. Those that are comments are left empty, and the others are whole.
-pub spec fn rows_of(text: [u8]) -> [[u8]] {
-  lines = (text.strip_prefix(byte_order_mark) else text).parts('\n')
-  lines.map(line => if is_comment(line) { line[..0] } else { line })
 }
 
 spec fn states_face(row: [u8], face: Face) -> Bool {
@@ -288,31 +265,6 @@ fn is_ruled(row: [u8]) -> Bool {
     and any index, symbol in row { symbol == gap and (index - first) % pitch != 0 }
 }
 
-// Whether a comment seems to end early, so that the rest of it could be a row of the map.
-fn runs_on(comment: [u8]) -> Bool {
-  other_line_breaks.any(line_break => comment.trim_end().contains(line_break))
-}
-
-pub fn without_byte_order_mark(text: [u8]) -> [u8] { text.strip_prefix(byte_order_mark) else text }
-
-// Fails if a comment doesn't have the line to itself.
-pub fn without_comment(whole_line: [u8], line: Int) -> [u8] {
-  claim if succeeds {
-    if is_comment(whole_line) {
-      result.is_empty()
-    } else {
-      result == whole_line and not result.has('#')
-    }
-  }
-
-  (drawn, comment) = whole_line.cut('#')
-  words = comment else return whole_line
-  position = Position { line, column: drawn.utf8_lossy().char_count() + 1 }
-  if runs_on(words) { fail ReadError.misdrawn(position, :run_on_comment) }
-  if not drawn.trim_end().is_empty() { fail ReadError.misdrawn(position, :trailing_comment) }
-  whole_line[..0]
-}
-
 // Takes bytes, so that a comment may be in any encoding.
 pub fn parse(text: [u8]) -> Drawing {
   // No segment is skipped, misplaced or misread.
@@ -397,7 +349,8 @@ pub fn parse(text: [u8]) -> Drawing {
 
     prove whole_line == lines[line]
     line += 1
-    row = without_comment(whole_line, line).trim_end()
+    untrimmed = without_comment(whole_line, line) catch e { fail ReadError.bad_comment(e) }
+    row = untrimmed.trim_end()
     prove row == rows_of(text)[line - 1].trim_end()
     prove count_segments(row) == count_segments(rows_of(text)[line - 1]) by {
       trimming_keeps_count(rows_of(text)[line - 1])

@@ -1,9 +1,15 @@
+import ./text_lines { byte_order_mark }
+
 fn segment(q: Int, r: Int, condition: Condition) -> Segment {
   Segment { at: Hex { q, r }, condition }
 }
 
 fn misdrawn(line: Int, column: Int, problem: Problem) -> ReadError {
   :misdrawn(Position { line, column }, problem)
+}
+
+fn trailing_comment(line: Int, column: Int) -> ReadError {
+  :bad_comment(BadComment { position: Position { line, column }, problem: :trailing })
 }
 
 fn error_in(text: [u8]) -> ReadError? {
@@ -58,10 +64,9 @@ test "a mistake is refused, with its position" {
 }
 
 test "a # after anything but white space is refused, at the line's first #" {
-  expect error_in(".   #") == misdrawn(1, 5, :trailing_comment)
-  expect error_in(".\n  .A# a note #2") == misdrawn(2, 5, :trailing_comment)
-  expect error_in("{each("-   ", "----", "x   ", "·   ")}# a note\n.")
-    == misdrawn(1, 5, :trailing_comment)
+  expect error_in(".   #") == trailing_comment(1, 5)
+  expect error_in(".\n  .A# a note #2") == trailing_comment(2, 5)
+  expect error_in("{each("-   ", "----", "x   ", "·   ")}# a note\n.") == trailing_comment(1, 5)
 }
 
 // Noise is seldom a map, unless it's put in a map's own symbols.
@@ -154,7 +159,7 @@ test "a map is read as an editor shows it or refused, however a line ends" (rema
         }
 
         if not comment.is_empty() and not lines[odd_line].is_empty() {
-          expect error_in(text) is some(:misdrawn(position, _)) and position.line == odd_line + 1
+          expect error_in(text) is some(:bad_comment(bad)) and bad.position.line == odd_line + 1
           continue
         }
 
@@ -238,7 +243,7 @@ test "a face that's misspelled, repeated or below a row is refused, with its lin
   expect error_in("\nFace: front\n.") == misdrawn(2, 1, :stray_mark)
   expect error_in("\nface : front\n.") == misdrawn(2, 1, :unknown_symbol)
   expect error_in("\tface: front\n.") == misdrawn(1, 1, :tab)
-  expect error_in("face: rear # east\n.") == misdrawn(1, 12, :trailing_comment)
+  expect error_in("face: rear # east\n.") == trailing_comment(1, 12)
   expect error_in("face: rear\n\nface: rear\n.") == misdrawn(3, 1, :repeated_header)
   expect error_in("face: rear\nface: front\n.") == misdrawn(2, 1, :repeated_header)
   expect error_in(".\nface: rear\n.") == misdrawn(2, 1, :late_header)
