@@ -1,8 +1,8 @@
 import random
-import ./drawing
+import ./map_reader
 
 fn batch_count(text: Str) -> Int {
-  segments = drawing.parse(text).map.segments
+  segments = map_reader.parse(text).map.segments
   plan(Set.of(segments.map(segment => segment.at))).size
 }
 
@@ -70,7 +70,7 @@ type Patch { shape: Shape, orientation: hex.Orientation, shift: Shift }
 type Shift = Int where 0 <= it <= 2
 
 fn places_in(shape: Shape) -> List<Hex> {
-  drawing.parse(shape.rows).map.segments.map(segment => segment.at)
+  map_reader.parse(shape.rows).map.segments.map(segment => segment.at)
 }
 
 // The shift changes a patch's colors, and the seed where each patch is first reached.
@@ -90,7 +90,7 @@ test "separate patches take as many batches as the hardest of them" (
 }
 
 fn listed_with_spares(text: Str, spares: Spares, urgent: [Str] = []) -> Text {
-  due = Set.of(drawing.parse(text).map.segments.map(segment => segment.at))
+  due = Set.of(map_reader.parse(text).map.segments.map(segment => segment.at))
   batches = plan_with_spares(due, spares, due.filter(at => urgent.has("{at}")))
   batches.map(batch => batch.keys().map(at => "{at}").join(" ")).join(" | ")
 }

@@ -1,9 +1,9 @@
-import ./drawing
+import ./map_reader
 import ./mirror
 
 // Returns the segments that a log has, or why it's refused.
 fn outcome(log: [u8], kind: Kind = :cleaned) -> Text {
-  merged = mirror.reconcile([drawing.parse("  .A  *B\n*   .C  ?\n  -   .\n").map])
+  merged = mirror.reconcile([map_reader.parse("  .A  *B\n*   .C  ?\n  -   .\n").map])
   listed = parse(log, merged.conditions, kind) catch e { return "{e}" }
   listed.keys().map(at => "{at}").join(" ")
 }

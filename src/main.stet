@@ -6,9 +6,10 @@ import system
 import unix { SignalKind }
 import ./batches { Spares }
 import ./cleaning_log
-import ./drawing { Drawing }
+import ./drawing
 import ./hex { Hex, Orientation, Turns }
 import ./honeycomb { Honeycomb }
+import ./map_reader { ParsedMap }
 import ./mirror { Mirror, Refusal }
 import ./report
 
@@ -65,9 +66,9 @@ fn read_bytes(file: cli.File) -> List<u8> {
   io.read(file.path()) catch e { fail Failure.io_failed("{file}: {e.reason}") }
 }
 
-fn read_map(file: cli.File) -> Drawing {
+fn read_map(file: cli.File) -> ParsedMap {
   text = read_bytes(file)
-  drawing.parse(text) catch e {
+  map_reader.parse(text) catch e {
     fail Failure.refused("{file}: {system.unquoted_line("{e}")}")
   }
 }
@@ -112,12 +113,12 @@ fn save_map(file: cli.File, map: Honeycomb) {
 
 fn name_of(file: cli.File) -> Text { printf.replace_control_chars(file.text()) }
 
-fn explain(refusal: Refusal, drawings: [Drawing], names: [Text]) -> Text {
-  refused = drawings[refusal.map_index]
+fn explain(refusal: Refusal, parsed: [ParsedMap], names: [Text]) -> Text {
+  refused = parsed[refusal.map_index]
   match refusal.reason {
     :misfit(misfit) => "{misfit}"
     :off_mirror(at) => "{refused.position_of(at)}: the first map has no segment there"
-    :wrong_face(other) if drawings[other].map.face == refused.map.face => {
+    :wrong_face(other) if parsed[other].map.face == refused.map.face => {
       "it and {names[other]} state the same face, but their marks are mirror images"
     }
     :wrong_face(other) => {
@@ -166,11 +167,11 @@ fn run(options: Options) {
   // Nothing reaches standard output by another way.
   claim never uses Stdout except [io.with_stdout]
 
-  drawings = options.maps.map(file => read_map(file))
-  maps = drawings.map(each => each.map)
+  parsed = options.maps.map(file => read_map(file))
+  maps = parsed.map(each => each.map)
   names = options.maps.map(file => name_of(file))
   var merged = mirror.reconcile(maps) catch refusal {
-    reason = explain(refusal, drawings, names)
+    reason = explain(refusal, parsed, names)
     fail Failure.refused("{options.maps[refusal.map_index]}: {system.unquoted_line(reason)}")
   }
 

@@ -1,7 +1,8 @@
 import ./drawing
 import ./hex { Orientation }
+import ./map_reader
 
-fn merged(texts: [Str]) -> Mirror { reconcile(texts.map(text => drawing.parse(text).map)) }
+fn merged(texts: [Str]) -> Mirror { reconcile(texts.map(text => map_reader.parse(text).map)) }
 
 fn picture(texts: [Str]) -> Text { drawing.draw(merged(texts).honeycomb()) }
 
