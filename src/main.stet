@@ -5,7 +5,7 @@ import sockets
 import system
 import unix { SignalKind }
 import ./batches { Spares }
-import ./cleaning_log
+import ./entries
 import ./drawing
 import ./hex { Hex, Orientation, Turns }
 import ./honeycomb { Honeycomb }
@@ -73,29 +73,29 @@ fn read_map(file: cli.File) -> ParsedMap {
   }
 }
 
-fn read_list(file: cli.File, merged: Mirror, kind: cleaning_log.Kind) -> Set<Hex> {
+fn read_entry_file(file: cli.File, merged: Mirror, kind: entries.Kind) -> Set<Hex> {
   text = read_bytes(file)
-  cleaning_log.parse(text, merged.conditions, kind) catch e {
+  entries.parse(text, merged.conditions, kind) catch e {
     fail Failure.refused("{file}: {system.unquoted_line("{e}")}")
   }
 }
 
-fn read_lists(files: [cli.File], merged: Mirror, kind: cleaning_log.Kind) -> List<Set<Hex>> {
+fn read_entry_files(files: [cli.File], merged: Mirror, kind: entries.Kind) -> List<Set<Hex>> {
   claim if succeeds {
     result.size == files.size and every i, file in files {
-      any read_list(named, _, used) returned listed {
+      any read_entry_file(named, _, used) returned listed {
         named == file and used == kind and identical(listed, result[i])
       }
     }
   }
 
   claim if succeeds {
-    every read_list(_, _, used) returned listed {
+    every read_entry_file(_, _, used) returned listed {
       used == kind and any each in result { identical(each, listed) }
     }
   }
 
-  files.map(file => read_list(file, merged, kind))
+  files.map(file => read_entry_file(file, merged, kind))
 }
 
 // A signal cancels the save, which then removes its hidden file. That has no time limit, or a slow
@@ -127,13 +127,13 @@ fn explain(refusal: Refusal, parsed: [ParsedMap], names: [Text]) -> Text {
   }
 }
 
-spec fn has_read_every_list(options: Options) -> Bool {
-  (every file in options.cleaned { read_list(file, kind: :cleaned) returned _ })
-    and every file in options.urgent { read_list(file, kind: :urgent) returned _ }
+spec fn has_read_every_entry_file(options: Options) -> Bool {
+  (every file in options.cleaned { read_entry_file(file, kind: :log) returned _ })
+    and every file in options.urgent { read_entry_file(file, kind: :urgent_list) returned _ }
 }
 
-spec fn was_listed(at: Hex, wanted: cleaning_log.Kind) -> Bool {
-  any read_list(_, _, kind) returned listed { kind == wanted and listed.has(at) }
+spec fn has_read_entry_for(at: Hex, wanted: entries.Kind) -> Bool {
+  any read_entry_file(_, _, kind) returned listed { kind == wanted and listed.has(at) }
 }
 
 fn run(options: Options) {
@@ -145,20 +145,20 @@ fn run(options: Options) {
   claim before mirror.reconcile(all) { all.size == options.maps.size }
 
   // Nor one that leaves out any of its logs or urgent lists.
-  claim before io.with_stdout(_) { has_read_every_list(options) }
+  claim before io.with_stdout(_) { has_read_every_entry_file(options) }
 
   // The same goes for a saved map.
   claim before io.save_new(_, _, _) {
-    read_map never failed and mirror.reconcile returned _ and has_read_every_list(options)
+    read_map never failed and mirror.reconcile returned _ and has_read_every_entry_file(options)
   }
 
   // A segment counts as cleaned or as urgent exactly if some file of that kind lists it.
   claim before Mirror.mark_clean(_, places) {
-    every at: Hex { places.has(at) == was_listed(at, :cleaned) }
+    every at: Hex { places.has(at) == has_read_entry_for(at, :log) }
   }
 
   claim before Mirror.cleaning_batches(_, _, places) {
-    every at: Hex { places.has(at) == was_listed(at, :urgent) }
+    every at: Hex { places.has(at) == has_read_entry_for(at, :urgent_list) }
   }
 
   // A report shows that the map was saved, if that was asked for.
@@ -176,15 +176,15 @@ fn run(options: Options) {
   }
 
   // No segment is marked clean until all the logs are read, since a later one may list it again.
-  logs = read_lists(options.cleaned, merged, :cleaned)
-  cleaned = cleaning_log.combine(logs)
+  logs = read_entry_files(options.cleaned, merged, :log)
+  cleaned = entries.combine(logs)
   merged.mark_clean(cleaned)
 
-  lists = read_lists(options.urgent, merged, :urgent)
-  urgent = cleaning_log.combine(lists)
-  var empty_lists = List<Text>()
+  urgent_lists = read_entry_files(options.urgent, merged, :urgent_list)
+  urgent = entries.combine(urgent_lists)
+  var empty_urgent_lists = List<Text>()
   for i, file in options.urgent {
-    if lists[i].is_empty() { empty_lists.push(name_of(file)) }
+    if urgent_lists[i].is_empty() { empty_urgent_lists.push(name_of(file)) }
   }
 
   if options.save is some(file) {
@@ -193,7 +193,7 @@ fn run(options: Options) {
 
   view = Orientation { is_flipped: options.flip, turns: options.turn }
   spares = options.spares?.count
-  text = report.write(merged, cleaned, urgent, empty_lists, maps, names, spares, view)
+  text = report.write(merged, cleaned, urgent, empty_urgent_lists, maps, names, spares, view)
   io.with_stdout(add => add(text)) catch e {
     fail Failure.io_failed("the output is incomplete: {e}")
   }

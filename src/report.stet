@@ -98,11 +98,11 @@ fn find_outstanding(merged: Mirror, plan: [Set<Hex>], urgent: Set<Hex>) -> Outst
 }
 
 // Lists what was cleaned, and what the crew may want to look at again. It may be empty.
-fn lists_section(
+fn notices_section(
   merged: Mirror,
   cleaned: Set<Hex>,
   urgent: Outstanding,
-  empty_lists: [Text],
+  empty_urgent_lists: [Text],
   maps: [Honeycomb],
   names: [Text],
 ) -> Text {
@@ -126,7 +126,7 @@ fn lists_section(
   }
 
   if not urgent.not_due.is_empty() { text.add(listing("Urgent, but not due", urgent.not_due)) }
-  for name in empty_lists { text.add("The urgent list {name} has no entries.\n") }
+  for name in empty_urgent_lists { text.add("The urgent list {name} has no entries.\n") }
   text
 }
 
@@ -195,14 +195,14 @@ fn batches_section(merged: Mirror, plan: [Set<Hex>], view: Orientation) -> Text 
   "Cleaning batches\n\n{picture}\n{listings}"
 }
 
-// `merged` already has the `cleaned` segments as clean. `empty_lists` names the urgent lists that
-// have no entries. `maps` are the maps that were merged, and `names` their names. `view` changes
-// the pictures, but not the coordinates.
+// `merged` already has the `cleaned` segments as clean. `empty_urgent_lists` names the urgent lists
+// that have no entries. `maps` are the maps that were merged, and `names` their names. `view`
+// changes the pictures, but not the coordinates.
 pub fn write(
   merged: Mirror,
   cleaned: Set<Hex>,
   urgent: Set<Hex>,
-  empty_lists: [Text],
+  empty_urgent_lists: [Text],
   maps: [Honeycomb],
   names: [Text],
   spares: Spares?,
@@ -215,7 +215,7 @@ pub fn write(
   sections = [
     maps_section(merged, names),
     honeycomb_section(merged, view),
-    lists_section(merged, cleaned, outstanding, empty_lists, maps, names),
+    notices_section(merged, cleaned, outstanding, empty_urgent_lists, maps, names),
     batches_section(merged, plan, view),
   ]
 

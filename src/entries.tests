@@ -2,7 +2,7 @@ import ./map_reader
 import ./mirror
 
 // Returns the segments that a log has, or why it's refused.
-fn outcome(log: [u8], kind: Kind = :cleaned) -> Text {
+fn outcome(log: [u8], kind: Kind = :log) -> Text {
   merged = mirror.reconcile([map_reader.parse("  .A  *B\n*   .C  ?\n  -   .\n").map])
   listed = parse(log, merged.conditions, kind) catch e { return "{e}" }
   listed.keys().map(at => "{at}").join(" ")
@@ -66,11 +66,11 @@ test "any place is read back as it's printed" (at: Hex) {
 }
 
 test "an urgent list may name a segment that's clean or wasn't seen" {
-  expect outcome("(0,0) (1,0) (1,1) (0,0)", :urgent) == "(0,0) (1,0) (1,1)"
+  expect outcome("(0,0) (1,0) (1,1) (0,0)", :urgent_list) == "(0,0) (1,0) (1,1)"
 }
 
 test "an urgent list's faults get the line and the words that a log's would" {
   fault = each("(1, 0)", "(01,0)", "(-1,2)", "({"9".repeat(30)},0)", "(1,0) # oil", "# oil\r(1,0)")
-  refusal = outcome("(0,0)\n{fault}", :urgent)
+  refusal = outcome("(0,0)\n{fault}", :urgent_list)
   expect refusal.starts_with("line 2") and refusal == outcome("(1,0)\n{fault}")
 }

@@ -1,11 +1,11 @@
-// The crew's log of the segments that were cleaned since the maps were made, and its list of
-// urgent ones, which is written the same way.
+// Reads files of entries such as (-1,2). A log has the segments that were cleaned since the maps
+// were made, and an urgent list has those that can't wait.
 
 import ./hex { Hex }
 import ./honeycomb { Condition }
 import ./text_lines { BadComment, rows_of, without_byte_order_mark, without_comment }
 
-pub type Kind = cleaned | urgent
+pub type Kind = log | urgent_list
 
 pub type Problem = not_an_entry | no_segment(Text) | not_due(Hex)
 
@@ -40,7 +40,7 @@ pub spec fn names(word: [u8], at: Hex) -> Bool {
     and word[word.size - 1] == ')'
 }
 
-pub spec fn lists(row: [u8], at: Hex) -> Bool {
+pub spec fn has_entry_for(row: [u8], at: Hex) -> Bool {
   any word in row.word_list() { names(word, at) }
 }
 
@@ -53,8 +53,8 @@ pub spec fn is_row_read(row: [u8], listed: Set<Hex>) -> Bool {
 // An urgent list is used for days, so it may name any segment of the mirror.
 pub spec fn Kind.allows(self, at: Hex, conditions: Map<Hex, Condition>) -> Bool {
   match self {
-    :cleaned => conditions.get(at) == :dirty
-    :urgent => conditions.has(at)
+    :log => conditions.get(at) == :dirty
+    :urgent_list => conditions.has(at)
   }
 }
 
@@ -79,7 +79,7 @@ fn read_entry(word: [u8], conditions: Map<Hex, Condition>, kind: Kind) -> Hex {
 
   (q, r) = coordinates_in(word) else fail Problem.not_an_entry
   if place_at(q, r) is some(at) and conditions.get(at) is some(condition) {
-    if kind == :cleaned and condition != :dirty { fail Problem.not_due(at) }
+    if kind == :log and condition != :dirty { fail Problem.not_due(at) }
     return at
   }
 
@@ -90,18 +90,18 @@ fn add_entries(edit listed: Set<Hex>, row: [u8], conditions: Map<Hex, Condition>
   claim if succeeds { is_row_read(row, listed) }
   claim every at in old listed { listed.has(at) }
   claim every at in listed {
-    (old listed).has(at) or (kind.allows(at, conditions) and lists(row, at))
+    (old listed).has(at) or (kind.allows(at, conditions) and has_entry_for(row, at))
   }
 
   for word in row.words() { listed.add(read_entry(word, conditions, kind)) }
 }
 
-// Returns the listed segments. Each has to be in `conditions`, and a cleaned one has to be dirty.
+// Returns the listed segments. Each has to be in `conditions`, and a logged one has to be dirty.
 pub fn parse(text: [u8], conditions: Map<Hex, Condition>, kind: Kind) -> Set<Hex> {
   // No segment counts as cleaned or urgent for an entry that nobody wrote, or that's in a comment.
   claim if succeeds {
     every at in result {
-      kind.allows(at, conditions) and any row in rows_of(text) { lists(row, at) }
+      kind.allows(at, conditions) and any row in rows_of(text) { has_entry_for(row, at) }
     }
   }
 
@@ -127,12 +127,12 @@ pub fn parse(text: [u8], conditions: Map<Hex, Condition>, kind: Kind) -> Set<Hex
   listed
 }
 
-pub fn combine(lists: [Set<Hex>]) -> Set<Hex> {
+pub fn combine(files: [Set<Hex>]) -> Set<Hex> {
   claim every at: Hex {
-    result.has(at) == any listed in lists { listed.has(at) }
+    result.has(at) == any listed in files { listed.has(at) }
   }
 
   var all = Set<Hex>()
-  for listed in lists { all.add_all(listed) }
+  for listed in files { all.add_all(listed) }
   all
 }
