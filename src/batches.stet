@@ -1,6 +1,6 @@
 // Groups segments into batches that can be taken out together.
 
-part spares, urgency, proofs/batches, proofs/spares
+part in_turn, urgency, proofs/batches, proofs/in_turn
 
 import ./hex { Hex, are_neighbors }
 
@@ -138,7 +138,7 @@ fn split_in_three(due: Set<Hex>) -> List<Set<Hex>> {
 }
 
 // Returns as few batches as will do.
-pub fn plan(due: Set<Hex>) -> List<Set<Hex>> {
+pub fn plan_fewest(due: Set<Hex>) -> List<Set<Hex>> {
   claim is_safe_plan(result, due)
   claim result.size <= 3 and every batch in result { not batch.is_empty() }
   claim every other: List<Set<Hex>> {

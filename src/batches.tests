@@ -3,10 +3,10 @@ import ./map_reader
 
 fn batch_count(text: Str) -> Int {
   segments = map_reader.parse(text).map.segments
-  plan(Set.of(segments.map(segment => segment.at))).size
+  plan_fewest(Set.of(segments.map(segment => segment.at))).size
 }
 
-expect plan(Set()).is_empty()
+expect plan_fewest(Set()).is_empty()
 
 test "segments that don't touch go in one batch, whatever their colors" {
   expect batch_count("*       *       *") == 1
@@ -50,7 +50,7 @@ test "no plan has fewer batches, for any part of a patch of nine" {
       if (subset >> i) % 2 == 1 { due.push(Hex { q: i % 3 - 1, r: i / 3 - 1 }) }
     }
 
-    count = plan(Set.of(due)).size
+    count = plan_fewest(Set.of(due)).size
     expect can_share(due, count) and not can_share(due, count - 1)
   }
 }
@@ -86,41 +86,41 @@ test "separate patches take as many batches as the hardest of them" (
   }
 
   rng.shuffle(edit due)
-  expect plan(Set.of(due)).size == (patches.map(patch => patch.shape.batches).max() else 0)
+  expect plan_fewest(Set.of(due)).size == (patches.map(patch => patch.shape.batches).max() else 0)
 }
 
-fn listed_with_spares(text: Str, spares: Spares, urgent: [Str] = []) -> Text {
+fn listed_in_turn(text: Str, spares: Spares?, urgent: [Str] = []) -> Text {
   due = Set.of(map_reader.parse(text).map.segments.map(segment => segment.at))
-  batches = plan_with_spares(due, spares, due.filter(at => urgent.has("{at}")))
+  batches = plan_in_turn(due, spares, due.filter(at => urgent.has("{at}")))
   batches.map(batch => batch.keys().map(at => "{at}").join(" ")).join(" | ")
 }
 
-expect plan_with_spares(Set(), 1, Set()).is_empty()
+expect plan_in_turn(Set(), 1, Set()).is_empty()
 
 test "with spares, segments take turns by color, then by row, then from the left" {
-  expect listed_with_spares("  *   *   *   *\n*   *   *", 1)
+  expect listed_in_turn("  *   *   *   *\n*   *   *", 1)
     == "(0,0) | (3,0) | (1,1) | (1,0) | (-1,1) | (2,0) | (0,1)"
 }
 
 test "a segment goes back to an earlier batch that still has room" {
-  expect listed_with_spares("*   *   *", 2) == "(0,0) (2,0) | (1,0)"
+  expect listed_in_turn("*   *   *", 2) == "(0,0) (2,0) | (1,0)"
 }
 
 test "however many spares there are, the order decides, and not the fewest batches" {
-  expect listed_with_spares("*   *   *   *", each(2, 4, Int.max_value()))
-    == "(0,0) (3,0) | (1,0) | (2,0)"
+  spares: Spares? = each(2, 4, Int.max_value(), none)
+  expect listed_in_turn("*   *   *   *", spares) == "(0,0) (3,0) | (1,0) | (2,0)"
 }
 
 test "urgent segments start the first batch, and others may join them" {
-  expect listed_with_spares("*   *   *   *", 2, ["(2,0)"]) == "(2,0) (0,0) | (3,0) (1,0)"
+  expect listed_in_turn("*   *   *   *", 2, ["(2,0)"]) == "(2,0) (0,0) | (3,0) (1,0)"
 }
 
 test "urgent neighbors aren't taken out together" {
-  expect listed_with_spares("*   *   *   *", 4, ["(1,0)", "(2,0)"]) == "(1,0) (3,0) | (2,0) (0,0)"
+  expect listed_in_turn("*   *   *   *", 4, ["(1,0)", "(2,0)"]) == "(1,0) (3,0) | (2,0) (0,0)"
 }
 
 test "urgent segments that outnumber the spares fill the first batches" {
-  expect listed_with_spares("*       *       *       *       *", 2, ["(2,0)", "(4,0)", "(8,0)"])
+  expect listed_in_turn("*       *       *       *       *", 2, ["(2,0)", "(4,0)", "(8,0)"])
     == "(4,0) (2,0) | (8,0) (0,0) | (6,0)"
 }
 
@@ -138,7 +138,7 @@ test "a plan with spares is safe, and at most two batches longer than any other"
 ) {
   var rng = random.new(seed)
   due = any_due(edit rng)
-  batches = plan_with_spares(due, spares, Set())
+  batches = plan_in_turn(due, spares, Set())
   expect batches.flat_map(batch => batch.keys()).size == due.size
   expect due.all(at => batches.any(batch => batch.has(at)))
   expect batches.all(batch => batch.all(a => not batch.any(b => touch(a, b))))
@@ -149,11 +149,11 @@ test "a plan with spares is safe, and at most two batches longer than any other"
 test "cleaning any of the batches leaves the others as they were" (spares: FewSpares, seed: u64) {
   var rng = random.new(seed), left = List<Set<Hex>>()
   urgent = if each(false, true) { any_due(edit rng) } else { Set<Hex>() }
-  for batch in plan_with_spares(any_due(edit rng), spares, urgent) {
+  for batch in plan_in_turn(any_due(edit rng), spares, urgent) {
     if rng.chance(0.6) { left.push(batch) }
   }
 
-  expect plan_with_spares(Set.of(left.flat_map(batch => batch.keys())), spares, urgent) == left
+  expect plan_in_turn(Set.of(left.flat_map(batch => batch.keys())), spares, urgent) == left
 }
 
 test "urgent segments get the batches that they'd get if nothing else were due" (
@@ -163,7 +163,7 @@ test "urgent segments get the batches that they'd get if nothing else were due" 
   var rng = random.new(seed)
   due = any_due(edit rng)
   urgent = any_due(edit rng)
-  urgent_parts = plan_with_spares(due, spares, urgent).map(batch => batch.intersection(urgent))
-  alone = plan_with_spares(due.intersection(urgent), spares, Set())
+  urgent_parts = plan_in_turn(due, spares, urgent).map(batch => batch.intersection(urgent))
+  alone = plan_in_turn(due.intersection(urgent), spares, Set())
   expect urgent_parts[..alone.size] == alone
 }

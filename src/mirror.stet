@@ -325,15 +325,13 @@ pub fn Mirror.cleaning_batches(self, spares: Spares?, urgent: Set<Hex>) -> List<
   }
 
   claim every batch in result { has_no_neighbors(batch) }
-  claim batches.puts_urgent_first(result, spares else Int.max_value(), urgent)
+  claim batches.puts_urgent_first(result, spares, urgent)
   claim if spares is some(limit) {
     batches.is_filled_in_turn(result, limit, urgent)
       and every batch in result { batch.size <= limit }
   }
 
-  claim if spares is none and is_urgent_due {
-    batches.is_filled_in_turn(result, Int.max_value(), urgent)
-  }
+  claim if spares is none and is_urgent_due { batches.is_filled_in_turn(result, none, urgent) }
 
   claim if spares is none and not is_urgent_due { result.size <= 3 }
   claim every other: List<Set<Hex>> {
@@ -343,8 +341,8 @@ pub fn Mirror.cleaning_batches(self, spares: Spares?, urgent: Set<Hex>) -> List<
   }
 
   due = @places_that_are(:dirty)
-  if spares is none and not due.has_any(urgent) { return batches.plan(due) }
-  batches.plan_with_spares(due, spares else Int.max_value(), urgent)
+  if spares is none and not due.has_any(urgent) { return batches.plan_fewest(due) }
+  batches.plan_in_turn(due, spares, urgent)
 }
 
 // Returns the segments that one of the merged maps shows as clean, though another shows them dirty.

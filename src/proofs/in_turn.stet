@@ -1,13 +1,18 @@
-// Why a plan with spares is safe and follows the order, and why no other plan does. Any choice of
+// Why a plan made in turn is safe and follows the order, and why no other plan does. Any choice of
 // its batches follows the order too, so it has to be the plan for their segments.
 
 part of batches
 
-spec fn is_open_to(batch: Set<Hex>, at: Hex, spares: Int) -> Bool {
-  batch.size < spares and every other in batch { not are_neighbors(at, other) }
+spec fn is_open_to(batch: Set<Hex>, at: Hex, spares: Spares?) -> Bool {
+  has_room(batch, spares) and every other in batch { not are_neighbors(at, other) }
 }
 
-spec fn is_plan_so_far(batches: [Set<Hex>], placed: [Hex], spares: Int, urgent: Set<Hex>) -> Bool {
+spec fn is_plan_so_far(
+  batches: [Set<Hex>],
+  placed: [Hex],
+  spares: Spares?,
+  urgent: Set<Hex>,
+) -> Bool {
   (every at: Hex {
     times_removed(batches, at) == if placed.has(at) { 1 } else { 0 }
   })
@@ -36,14 +41,12 @@ proof fn joining_keeps_order(
   after: [Set<Hex>],
   at: Hex,
   index: Int,
-  spares: Int,
+  spares: Spares?,
   urgent: Set<Hex>,
 ) {
-  require has_joined(before, after, at, index),
-    is_filled_in_turn(before, spares, urgent),
-    spares >= 1
+  require has_joined(before, after, at, index), is_filled_in_turn(before, spares, urgent)
   require every i in 0..index { turns_away(before[i], at, spares, urgent) }
-  require index == before.size or before[index].size < spares
+  require index == before.size or has_room(before[index], spares)
   claim is_filled_in_turn(after, spares, urgent)
 
   prove every other: Hex {
@@ -61,10 +64,10 @@ proof fn joining_keeps_plan(
   queue: [Hex],
   turn: Int,
   index: Int,
-  spares: Int,
+  spares: Spares?,
   urgent: Set<Hex>,
 ) {
-  require 0 <= turn < queue.size, spares >= 1
+  require 0 <= turn < queue.size
   require every i in 0..turn { comes_before(queue[i], queue[turn], urgent) }
   require is_plan_so_far(before, queue[..turn], spares, urgent),
     has_joined(before, after, queue[turn], index)
@@ -94,7 +97,7 @@ proof fn joining_keeps_plan(
 proof fn part_of_plan_is_plan(
   whole: [Set<Hex>],
   due: Set<Hex>,
-  spares: Int,
+  spares: Spares?,
   kept: [Int],
   others: [Set<Hex>],
   left: Set<Hex>,
@@ -125,10 +128,10 @@ proof fn same_batch_is_open(
   one: Set<Hex>,
   other: Set<Hex>,
   at: Hex,
-  spares: Int,
+  spares: Spares?,
   urgent: Set<Hex>,
 ) {
-  require one.has(at), one.size <= spares, has_no_neighbors(one)
+  require one.has(at), is_within(one, spares), has_no_neighbors(one)
   require every earlier in other {
     if comes_before(earlier, at, urgent) { one.has(earlier) }
   }
@@ -144,7 +147,7 @@ proof fn order_decides_batch(
   one: [Set<Hex>],
   other: [Set<Hex>],
   due: Set<Hex>,
-  spares: Int,
+  spares: Spares?,
   at: Hex,
   urgent: Set<Hex>,
 ) {
@@ -165,7 +168,7 @@ proof fn joins_no_later(
   one: [Set<Hex>],
   other: [Set<Hex>],
   due: Set<Hex>,
-  spares: Int,
+  spares: Spares?,
   at: Hex,
   urgent: Set<Hex>,
 ) {
@@ -204,7 +207,7 @@ proof fn agree_until(
   one: [Set<Hex>],
   other: [Set<Hex>],
   due: Set<Hex>,
-  spares: Int,
+  spares: Spares?,
   queue: [Hex],
   turn: Int,
   urgent: Set<Hex>,
@@ -224,7 +227,7 @@ proof fn order_leaves_one_plan(
   one: [Set<Hex>],
   other: [Set<Hex>],
   due: Set<Hex>,
-  spares: Int,
+  spares: Spares?,
   queue: [Hex],
   urgent: Set<Hex>,
 ) {
@@ -253,7 +256,7 @@ proof fn order_leaves_one_plan(
   prove every i, batch in one { batch == other[i] }
 }
 
-proof fn order_ignores_absent(batches: [Set<Hex>], spares: Int, urgent: Set<Hex>) {
+proof fn order_ignores_absent(batches: [Set<Hex>], spares: Spares?, urgent: Set<Hex>) {
   require is_filled_in_turn(batches, spares, Set())
   require every batch in batches {
     every at in batch { not urgent.has(at) }
