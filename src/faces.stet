@@ -1,4 +1,4 @@
-// What it means for maps to bear out the faces that they state, and which slips that exposes.
+// Checks that maps bear out the faces that they state, and proves which slips that exposes.
 
 part of mirror
 
@@ -25,6 +25,38 @@ pub spec fn Mirror.finds_faces_at_odds(self, a: Honeycomb, b: Honeycomb) -> Bool
       @takes(a, a_fit) and @takes(b, b_fit) and not bear_out_faces(a, a_fit, b, b_fit)
     }
   }
+}
+
+fn find_first_with_face(maps: [Honeycomb]) -> Int? { maps.find_where(map => map.face is not none) }
+
+// Holds the map that was placed last against the first to state a face, and returns that one's
+// index if they contradict each other.
+fn contradicted_map(maps: [Honeycomb], placements: [Placement], first_with_face: Int?) -> Int? {
+  last = placements.size - 1
+  face = try maps[last].face
+  first = try first_with_face
+  are_mirror_images =
+    placements[last].orientation.is_flipped != placements[first].orientation.is_flipped
+  if are_mirror_images == (face != maps[first].face) { none } else { first }
+}
+
+// Returns the face that the first of the merged maps shows, if any of them states its own.
+pub fn Mirror.face(self, maps: [Honeycomb]) -> Face? {
+  require maps.size == @placements.size
+  claim (result is none) == every map in maps { map.face is none }
+
+  // It's the face of each map that lies as the first does, and of none that had to be flipped.
+  claim if faces_agree(maps, @placements) {
+    every i, map in maps {
+      map.face is none or (result != map.face) == @placements[i].orientation.is_flipped
+    }
+  }
+
+  for i, map in maps {
+    if map.face is some(face) { return face.oriented(@placements[i].orientation) }
+  }
+
+  none
 }
 
 // Let crews add faces to maps that had none. That lets in no maps that were refused, keeps out none

@@ -219,7 +219,7 @@ pub fn reconcile(maps: [Honeycomb]) -> Mirror {
     0 <= refusal.map_index < maps.size and layout(maps[0]).takes_all(maps[..refusal.map_index])
   }
 
-  first_with_face = maps.find_where(map => map.face is not none)
+  first_with_face = find_first_with_face(maps)
   var mirror = layout(maps[0])
   spec empty = mirror
   spec slide = centering(maps[0].marks)
@@ -244,15 +244,11 @@ pub fn reconcile(maps: [Honeycomb]) -> Mirror {
     }
 
     mirror.placements.push(placement)
-    if map.face is not none and first_with_face is some(other) {
-      is_mirror_image =
-        placement.orientation.is_flipped != mirror.placements[other].orientation.is_flipped
-      if is_mirror_image != (map.face != maps[other].face) {
-        prove empty.takes(map, placement)
-        prove empty.takes(maps[other], mirror.placements[other])
-        prove empty.finds_faces_at_odds(maps[other], map)
-        fail Refusal { map_index, reason: :wrong_face(other) }
-      }
+    if contradicted_map(maps, mirror.placements, first_with_face) is some(other) {
+      prove empty.takes(map, placement)
+      prove empty.takes(maps[other], mirror.placements[other])
+      prove empty.finds_faces_at_odds(maps[other], map)
+      fail Refusal { map_index, reason: :wrong_face(other) }
     }
   }
 
@@ -284,25 +280,6 @@ pub fn Mirror.honeycomb(self) -> Honeycomb {
     segments: @conditions.map((at, condition) => Segment { at, condition }),
     marks: @landmarks.map((letter, at) => Mark { letter, at }),
   }
-}
-
-// Returns the face that the first of the merged maps shows, if any of them states its own.
-pub fn Mirror.face(self, maps: [Honeycomb]) -> Face? {
-  require maps.size == @placements.size
-  claim (result is none) == every map in maps { map.face is none }
-
-  // It's the face of each map that lies as the first does, and of none that had to be flipped.
-  claim if faces_agree(maps, @placements) {
-    every i, map in maps {
-      map.face is none or (result != map.face) == @placements[i].orientation.is_flipped
-    }
-  }
-
-  for i, map in maps {
-    if map.face is some(face) { return face.oriented(@placements[i].orientation) }
-  }
-
-  none
 }
 
 pub fn Mirror.places_that_are(self, wanted: Condition) -> Set<Hex> {
