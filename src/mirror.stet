@@ -163,9 +163,19 @@ fn record(edit conditions: Map<Hex, Condition>, segments: [Segment], placement: 
 
 pub fn reconcile(maps: [Honeycomb]) -> Mirror {
   require maps.size > 0
+
+  // Each map fits in just one way, and none of its readings is dropped for want of a place.
   claim if succeeds {
-    result.placements.size == maps.size and every i, map in maps {
-      is_only_fit(result.placements[i], map.marks, result.landmarks)
+    result.placements.size == maps.size
+      and every i, map in maps { result.takes(map, result.placements[i]) }
+  }
+
+  // `takes` only rules out other placements, whose shifts have to fit in an Int. This rules out
+  // other orientations, however far the map would have to slide. The proofs about faces and
+  // standpoints need that to rule out an ambiguous refusal, which is stated without any shift.
+  claim if succeeds {
+    every i, map in maps {
+      is_only_way(result.placements[i].orientation, map.marks, result.landmarks)
     }
   }
 
@@ -186,17 +196,6 @@ pub fn reconcile(maps: [Honeycomb]) -> Mirror {
 
   // The first map alone decides the mirror's outline, its marks and the coordinates.
   claim if succeeds { result.is_laid_out_by(maps[0], result.placements[0]) }
-
-  // No reading is dropped for want of a place.
-  claim if succeeds {
-    every i, map in maps { result.takes(map, result.placements[i]) }
-  }
-
-  claim if succeeds {
-    every i, map in maps {
-      is_only_way(result.placements[i].orientation, map.marks, result.landmarks)
-    }
-  }
 
   // No two maps contradict the faces that they state.
   claim if succeeds { faces_agree(maps, result.placements) }
