@@ -6,6 +6,7 @@ import system
 import unix { SignalKind }
 import ./batches { Spares }
 import ./entries
+import ./cleaning
 import ./drawing
 import ./hex { Hex, Orientation, Turns }
 import ./honeycomb { Honeycomb }
@@ -153,11 +154,11 @@ fn run(options: Options) {
   }
 
   // A segment counts as cleaned or as urgent exactly if some file of that kind lists it.
-  claim before Mirror.mark_clean(_, places) {
+  claim before cleaning.mark_clean(_, places) {
     every at: Hex { places.has(at) == has_read_entry_for(at, :log) }
   }
 
-  claim before Mirror.cleaning_batches(_, _, places) {
+  claim before cleaning.choose_batches(_, _, places) {
     every at: Hex { places.has(at) == has_read_entry_for(at, :urgent_list) }
   }
 
@@ -178,7 +179,7 @@ fn run(options: Options) {
   // No segment is marked clean until all the logs are read, since a later one may list it again.
   logs = read_entry_files(options.cleaned, merged, :log)
   cleaned = entries.combine(logs)
-  merged.mark_clean(cleaned)
+  cleaning.mark_clean(edit merged, cleaned)
 
   urgent_lists = read_entry_files(options.urgent, merged, :urgent_list)
   urgent = entries.combine(urgent_lists)

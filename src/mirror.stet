@@ -3,7 +3,6 @@
 part faces, standpoints, proofs/faces, proofs/mirror, proofs/standpoints
 
 import ./alignment { Landmarks, Misfit, fits, is_only_fit, is_only_way, lands, lines_up }
-import ./batches { Spares, has_no_neighbors, is_safe_plan, times_removed }
 import ./hex { Hex, Orientation, Placement, Step, step }
 import ./honeycomb { Condition, Face, Honeycomb, Mark, Segment, uses_each_letter_once }
 
@@ -255,19 +254,6 @@ pub fn reconcile(maps: [Honeycomb]) -> Mirror {
   mirror
 }
 
-pub fn Mirror.mark_clean(edit self, cleaned: Set<Hex>) {
-  claim identical(self, Mirror { ..old self, conditions: @conditions })
-  claim every at: Hex {
-    if cleaned.has(at) {
-      @conditions.get(at) == :clean
-    } else {
-      @conditions.get(at) == (old @conditions).get(at)
-    }
-  }
-
-  for at in cleaned { @conditions[at] = :clean }
-}
-
 pub fn Mirror.honeycomb(self) -> Honeycomb {
   claim result.segments.size == @conditions.size and result.marks.size == @landmarks.size
   claim every at, condition in @conditions { result.segments.has(Segment { at, condition }) }
@@ -290,46 +276,4 @@ pub fn Mirror.places_that_are(self, wanted: Condition) -> Set<Hex> {
   }
 
   places
-}
-
-// Without a number of spares, a batch may have any size.
-pub fn Mirror.cleaning_batches(self, spares: Spares?, urgent: Set<Hex>) -> List<Set<Hex>> {
-  spec is_urgent_due = any at in urgent { @conditions.get(at) == :dirty }
-
-  claim every at: Hex {
-    times_removed(result, at) == if @conditions.get(at) == :dirty { 1 } else { 0 }
-  }
-
-  claim every batch in result { has_no_neighbors(batch) }
-  claim batches.puts_urgent_first(result, spares, urgent)
-  claim if spares is some(limit) {
-    batches.is_filled_in_turn(result, limit, urgent)
-      and every batch in result { batch.size <= limit }
-  }
-
-  claim if spares is none and is_urgent_due { batches.is_filled_in_turn(result, none, urgent) }
-
-  claim if spares is none and not is_urgent_due { result.size <= 3 }
-  claim every other: List<Set<Hex>> {
-    if spares is none and not is_urgent_due and is_safe_plan(other, @places_that_are(:dirty)) {
-      result.size <= other.size
-    }
-  }
-
-  due = @places_that_are(:dirty)
-  if spares is none and not due.has_any(urgent) { return batches.plan_fewest(due) }
-  batches.plan_in_turn(due, spares, urgent)
-}
-
-// Returns the segments that one of the merged maps shows as clean, though another shows them dirty.
-pub fn Mirror.overruled(self, map: Honeycomb, placement: Placement) -> Set<Hex> {
-  claim every at: Hex {
-    result.has(at) == (shows(map.segments, placement, at, :clean) and @conditions.get(at) == :dirty)
-  }
-
-  segments = map.moved(placement).segments.filter(segment => {
-    segment.condition == :clean and @conditions[segment.at] == :dirty
-  })
-
-  Set.of(segments.map(segment => segment.at))
 }

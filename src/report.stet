@@ -2,10 +2,11 @@
 
 import ./alignment { lands }
 import ./batches { Spares, times_removed }
+import ./cleaning
 import ./drawing
 import ./hex { Hex, Orientation, Placement }
 import ./honeycomb { Honeycomb }
-import ./mirror { Mirror }
+import ./mirror { Mirror, shows }
 
 const places_per_line = 8
 
@@ -51,6 +52,20 @@ fn honeycomb_section(merged: Mirror, view: Orientation) -> Text {
   unseen = whole.segments.count(segment => segment.condition == :unseen)
   "Honeycomb, {describe(view)}: {clean} clean (.), {dirty} dirty (*), {unseen} not seen (?)\n\n"
     + drawing.draw(whole.oriented(view))
+}
+
+// Returns the segments that one of the merged maps shows as clean, though another shows them dirty.
+fn find_overruled(merged: Mirror, map: Honeycomb, placement: Placement) -> Set<Hex> {
+  claim every at: Hex {
+    result.has(at)
+      == (shows(map.segments, placement, at, :clean) and merged.conditions.get(at) == :dirty)
+  }
+
+  segments = map.moved(placement).segments.filter(segment => {
+    segment.condition == :clean and merged.conditions[segment.at] == :dirty
+  })
+
+  Set.of(segments.map(segment => segment.at))
 }
 
 // The urgent segments that are left once batch 1 is done. `waiting` has them by batch number.
@@ -112,7 +127,7 @@ fn notices_section(
   }
 
   for i, map in maps {
-    overruled = merged.overruled(map, merged.placements[i])
+    overruled = find_overruled(merged, map, merged.placements[i])
     if not overruled.is_empty() {
       text.add(listing("Clean in {names[i]}, but dirty in another map", overruled))
     }
@@ -210,7 +225,7 @@ pub fn write(
 ) -> Text {
   require maps.size == merged.placements.size and names.size == maps.size
 
-  plan = merged.cleaning_batches(spares, urgent)
+  plan = cleaning.choose_batches(merged, spares, urgent)
   outstanding = find_outstanding(merged, plan, urgent)
   sections = [
     maps_section(merged, names),
