@@ -193,8 +193,8 @@ fn run(options: Options) {
   }
 
   view = Orientation { is_flipped: options.flip, turns: options.turn }
-  spares = options.spares?.count
-  text = report.write(merged, cleaned, urgent, empty_urgent_lists, maps, names, spares, view)
+  plan = cleaning.plan(merged, options.spares?.count, urgent)
+  text = report.write(merged, cleaned, plan, empty_urgent_lists, maps, names, view)
   io.with_stdout(add => add(text)) catch e {
     fail Failure.io_failed("the output is incomplete: {e}")
   }

@@ -1,8 +1,7 @@
 // Words and draws the result for the crew.
 
 import ./alignment { lands }
-import ./batches { Spares, times_removed }
-import ./cleaning
+import ./cleaning { Outstanding, Plan }
 import ./drawing
 import ./hex { Hex, Orientation, Placement }
 import ./honeycomb { Honeycomb }
@@ -68,55 +67,11 @@ fn find_overruled(merged: Mirror, map: Honeycomb, placement: Placement) -> Set<H
   Set.of(segments.map(segment => segment.at))
 }
 
-// The urgent segments that are left once batch 1 is done. `waiting` has them by batch number.
-data Outstanding { waiting: Map<Int, Set<Hex>>, not_due: Set<Hex> }
-
-spec fn waits_for(waiting: Map<Int, Set<Hex>>, at: Hex, number: Int) -> Bool {
-  waiting.get(number) is some(places) and places.has(at)
-}
-
-fn find_outstanding(merged: Mirror, plan: [Set<Hex>], urgent: Set<Hex>) -> Outstanding {
-  proved require every at: Hex {
-    times_removed(plan, at) == if merged.conditions.get(at) == :dirty { 1 } else { 0 }
-  }
-
-  // A segment is listed for a later batch exactly if it's urgent, and is in that batch.
-  claim every number, places in result.waiting {
-    2 <= number <= plan.size and not places.is_empty()
-  }
-
-  claim every i in 1..plan.size {
-    every at: Hex {
-      waits_for(result.waiting, at, i + 1) == (urgent.has(at) and plan[i].has(at))
-    }
-  }
-
-  // So that none goes unmentioned or is listed twice, "not due" has just those that get no batch.
-  claim every at: Hex {
-    result.not_due.has(at) == (urgent.has(at) and times_removed(plan, at) == 0)
-  }
-
-  var waiting = Map<Int, Set<Hex>>()
-  for i in 1..plan.size {
-    invariant every number, places in waiting { 2 <= number <= i and not places.is_empty() }
-    invariant every j in 1..i {
-      every at: Hex {
-        waits_for(waiting, at, j + 1) == (urgent.has(at) and plan[j].has(at))
-      }
-    }
-
-    places = plan[i].filter(at => urgent.has(at))
-    if not places.is_empty() { waiting[i + 1] = places }
-  }
-
-  Outstanding { waiting, not_due: urgent.filter(at => merged.conditions[at] != :dirty) }
-}
-
 // Lists what was cleaned, and what the crew may want to look at again. It may be empty.
 fn notices_section(
   merged: Mirror,
   cleaned: Set<Hex>,
-  urgent: Outstanding,
+  outstanding: Outstanding,
   empty_urgent_lists: [Text],
   maps: [Honeycomb],
   names: [Text],
@@ -136,11 +91,14 @@ fn notices_section(
   unseen = merged.places_that_are(:unseen)
   if not unseen.is_empty() { text.add(listing("Not seen in any map", unseen)) }
 
-  for number, places in urgent.waiting {
+  for number, places in outstanding.waiting {
     text.add(listing("Urgent, but waits for batch {number}", places))
   }
 
-  if not urgent.not_due.is_empty() { text.add(listing("Urgent, but not due", urgent.not_due)) }
+  if not outstanding.not_due.is_empty() {
+    text.add(listing("Urgent, but not due", outstanding.not_due))
+  }
+
   for name in empty_urgent_lists { text.add("The urgent list {name} has no entries.\n") }
   text
 }
@@ -155,33 +113,31 @@ spec fn has_number(numbers: Map<Hex, Int>, at: Hex, view: Orientation, index: In
 }
 
 // Returns the number for each segment that's due, by its place in the picture.
-fn numbers_for(plan: [Set<Hex>], view: Orientation) -> Map<Hex, Int> {
-  proved require every at: Hex { times_removed(plan, at) <= 1 }
-
+fn numbers_for(plan: Plan, view: Orientation) -> Map<Hex, Int> {
   // A segment gets the number of the batch that lists it, and nothing else gets a number.
-  claim every i, batch in plan {
+  claim every i, batch in plan.batches {
     every at in batch { has_number(result, at, view, i) }
   }
 
   claim every to, _ in result {
-    any batch in plan {
+    any batch in plan.batches {
       any at in batch { lands(Placement { orientation: view }, at, to) }
     }
   }
 
   var numbers = Map<Hex, Int>()
-  for i, batch in plan {
+  for i, batch in plan.batches {
     invariant every j in 0..i {
-      every at in plan[j] { has_number(numbers, at, view, j) }
+      every at in plan.batches[j] { has_number(numbers, at, view, j) }
     }
 
     prove every j in 0..i {
-      every at in plan[j] { not batch.has(at) }
+      every at in plan.batches[j] { not batch.has(at) }
     }
 
     for at in batch {
       invariant every j in 0..i {
-        every done in plan[j] { has_number(numbers, done, view, j) }
+        every done in plan.batches[j] { has_number(numbers, done, view, j) }
       }
 
       invariant every done in batch { _rest.has(done) or has_number(numbers, done, view, i) }
@@ -198,13 +154,11 @@ fn numbers_for(plan: [Set<Hex>], view: Orientation) -> Map<Hex, Int> {
   numbers
 }
 
-fn batches_section(merged: Mirror, plan: [Set<Hex>], view: Orientation) -> Text {
-  proved require every at: Hex { times_removed(plan, at) <= 1 }
-
-  if plan.is_empty() { return "No segment is due for cleaning.\n" }
+fn batches_section(merged: Mirror, plan: Plan, view: Orientation) -> Text {
+  if plan.batches.is_empty() { return "No segment is due for cleaning.\n" }
 
   var listings = ""
-  for i, batch in plan { listings.add(listing("Batch {i + 1}", batch)) }
+  for i, batch in plan.batches { listings.add(listing("Batch {i + 1}", batch)) }
 
   picture = drawing.draw_numbered(merged.honeycomb().oriented(view), numbers_for(plan, view))
   "Cleaning batches\n\n{picture}\n{listings}"
@@ -216,21 +170,18 @@ fn batches_section(merged: Mirror, plan: [Set<Hex>], view: Orientation) -> Text 
 pub fn write(
   merged: Mirror,
   cleaned: Set<Hex>,
-  urgent: Set<Hex>,
+  plan: Plan,
   empty_urgent_lists: [Text],
   maps: [Honeycomb],
   names: [Text],
-  spares: Spares?,
   view: Orientation,
 ) -> Text {
   require maps.size == merged.placements.size and names.size == maps.size
 
-  plan = cleaning.choose_batches(merged, spares, urgent)
-  outstanding = find_outstanding(merged, plan, urgent)
   sections = [
     maps_section(merged, names),
     honeycomb_section(merged, view),
-    notices_section(merged, cleaned, outstanding, empty_urgent_lists, maps, names),
+    notices_section(merged, cleaned, plan.outstanding, empty_urgent_lists, maps, names),
     batches_section(merged, plan, view),
   ]
 
