@@ -2,12 +2,11 @@ import cli
 import io
 import printf
 import sockets
-import system
-import unix { SignalKind }
 import ./batches { Spares }
 import ./entries
 import ./cleaning
 import ./drawing
+import ./failure { Failure }
 import ./hex { Hex, Orientation, Turns }
 import ./honeycomb { Honeycomb }
 import ./map_reader { ParsedMap }
@@ -61,24 +60,18 @@ fn is_save_repeated() -> Bool {
   words[..options_end].count(word => word == "--save" or word.starts_with("--save=")) > 1
 }
 
-type Failure = refused(LogLine) | io_failed(LogLine) | interrupted(SignalKind)
-
 fn read_bytes(file: cli.File) -> List<u8> {
-  io.read(file.path()) catch e { fail Failure.io_failed("{file}: {e.reason}") }
+  io.read(file.path()) catch e { fail Failure.file_error(file, e) }
 }
 
 fn read_map(file: cli.File) -> ParsedMap {
   text = read_bytes(file)
-  map_reader.parse(text) catch e {
-    fail Failure.refused("{file}: {system.unquoted_line("{e}")}")
-  }
+  map_reader.parse(text) catch e { fail Failure.refused(file, "{e}") }
 }
 
 fn read_entry_file(file: cli.File, merged: Mirror, kind: entries.Kind) -> Set<Hex> {
   text = read_bytes(file)
-  entries.parse(text, merged.conditions, kind) catch e {
-    fail Failure.refused("{file}: {system.unquoted_line("{e}")}")
-  }
+  entries.parse(text, merged.conditions, kind) catch e { fail Failure.refused(file, "{e}") }
 }
 
 fn read_entry_files(files: [cli.File], merged: Mirror, kind: entries.Kind) -> List<Set<Hex>> {
@@ -109,7 +102,7 @@ fn save_map(file: cli.File, map: Honeycomb) {
   })
 
   if received is some(signal) { fail Failure.interrupted(signal) }
-  if problem is some(e) { fail Failure.io_failed("{file}: {e.reason}") }
+  if problem is some(e) { fail Failure.file_error(file, e) }
 }
 
 fn name_of(file: cli.File) -> Text { printf.replace_control_chars(file.text()) }
@@ -172,8 +165,7 @@ fn run(options: Options) {
   maps = parsed.map(each => each.map)
   names = options.maps.map(file => name_of(file))
   var merged = mirror.reconcile(maps) catch refusal {
-    reason = explain(refusal, parsed, names)
-    fail Failure.refused("{options.maps[refusal.map_index]}: {system.unquoted_line(reason)}")
+    fail Failure.refused(options.maps[refusal.map_index], explain(refusal, parsed, names))
   }
 
   // No segment is marked clean until all the logs are read, since a later one may list it again.
@@ -195,9 +187,7 @@ fn run(options: Options) {
   view = Orientation { is_flipped: options.flip, turns: options.turn }
   plan = cleaning.plan(merged, options.spares?.count, urgent)
   text = report.write(merged, cleaned, plan, empty_urgent_lists, maps, names, view)
-  io.with_stdout(add => add(text)) catch e {
-    fail Failure.io_failed("the output is incomplete: {e}")
-  }
+  io.with_stdout(add => add(text)) catch e { fail Failure.output_lost(e) }
 }
 
 fn main() -> u8 {
@@ -212,16 +202,6 @@ fn main() -> u8 {
     return cli.report(cli.invalid("honeycomb", "--save may be given only once"))
   }
 
-  run(options) catch failure {
-    return match failure {
-      :refused(message) => io.report(1, "honeycomb: {message}")
-      :io_failed(message) => io.report(2, "honeycomb: {message}")
-      :interrupted(signal) => {
-        Signals.exit_with_signal(signal)
-        signal.exit_code()
-      }
-    }
-  }
-
+  run(options) catch e { return e.report() }
   0
 }
