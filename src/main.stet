@@ -9,9 +9,10 @@ import ./drawing
 import ./failure { Failure }
 import ./hex { Hex, Orientation, Turns }
 import ./honeycomb { Honeycomb }
-import ./map_reader { ParsedMap }
-import ./mirror { Mirror, Refusal }
+import ./map_reader
+import ./mirror { Mirror }
 import ./report
+import ./survey { NamedMap, Survey }
 
 // Merges maps of a mirror's segments, and groups the dirty ones into cleaning batches.
 // The first map shows every segment and every reference mark.
@@ -64,9 +65,18 @@ fn read_bytes(file: cli.File) -> List<u8> {
   io.read(file.path()) catch e { fail Failure.file_error(file, e) }
 }
 
-fn read_map(file: cli.File) -> ParsedMap {
+fn name_of(file: cli.File) -> Text { printf.replace_control_chars(file.text()) }
+
+fn read_map(file: cli.File) -> NamedMap {
   text = read_bytes(file)
-  map_reader.parse(text) catch e { fail Failure.refused(file, "{e}") }
+  parsed = map_reader.parse(text) catch e { fail Failure.refused(file, "{e}") }
+  NamedMap { name: name_of(file), parsed }
+}
+
+// Every map is read before any is lined up, so a misdrawn one is named ahead of a misfit.
+fn read_survey(files: [cli.File]) -> Survey {
+  named = files.map(file => read_map(file))
+  Survey.merge(named) catch e { fail Failure.refused(files[e.index], e.reason) }
 }
 
 fn read_entry_file(file: cli.File, merged: Mirror, kind: entries.Kind) -> Set<Hex> {
@@ -103,22 +113,6 @@ fn save_map(file: cli.File, map: Honeycomb) {
 
   if received is some(signal) { fail Failure.interrupted(signal) }
   if problem is some(e) { fail Failure.file_error(file, e) }
-}
-
-fn name_of(file: cli.File) -> Text { printf.replace_control_chars(file.text()) }
-
-fn explain(refusal: Refusal, parsed: [ParsedMap], names: [Text]) -> Text {
-  refused = parsed[refusal.map_index]
-  match refusal.reason {
-    :misfit(misfit) => "{misfit}"
-    :off_mirror(at) => "{refused.position_of(at)}: the first map has no segment there"
-    :wrong_face(other) if parsed[other].map.face == refused.map.face => {
-      "it and {names[other]} state the same face, but their marks are mirror images"
-    }
-    :wrong_face(other) => {
-      "it and {names[other]} state different faces, but their marks aren't mirror images"
-    }
-  }
 }
 
 spec fn has_read_every_entry_file(options: Options) -> Bool {
@@ -161,32 +155,25 @@ fn run(options: Options) {
   // Nothing reaches standard output by another way.
   claim never uses Stdout except [io.with_stdout]
 
-  parsed = options.maps.map(file => read_map(file))
-  maps = parsed.map(each => each.map)
-  names = options.maps.map(file => name_of(file))
-  var merged = mirror.reconcile(maps) catch refusal {
-    fail Failure.refused(options.maps[refusal.map_index], explain(refusal, parsed, names))
-  }
+  var survey = read_survey(options.maps)
 
   // No segment is marked clean until all the logs are read, since a later one may list it again.
-  logs = read_entry_files(options.cleaned, merged, :log)
+  logs = read_entry_files(options.cleaned, survey.mirror, :log)
   cleaned = entries.combine(logs)
-  cleaning.mark_clean(edit merged, cleaned)
+  cleaning.mark_clean(edit survey.mirror, cleaned)
 
-  urgent_lists = read_entry_files(options.urgent, merged, :urgent_list)
+  urgent_lists = read_entry_files(options.urgent, survey.mirror, :urgent_list)
   urgent = entries.combine(urgent_lists)
   var empty_urgent_lists = List<Text>()
   for i, file in options.urgent {
     if urgent_lists[i].is_empty() { empty_urgent_lists.push(name_of(file)) }
   }
 
-  if options.save is some(file) {
-    save_map(file, Honeycomb { ..merged.honeycomb(), face: merged.face(maps) })
-  }
+  if options.save is some(file) { save_map(file, survey.as_one_map()) }
 
   view = Orientation { is_flipped: options.flip, turns: options.turn }
-  plan = cleaning.plan(merged, options.spares?.count, urgent)
-  text = report.write(merged, cleaned, plan, empty_urgent_lists, maps, names, view)
+  plan = cleaning.plan(survey.mirror, options.spares?.count, urgent)
+  text = report.write(survey, cleaned, plan, empty_urgent_lists, view)
   io.with_stdout(add => add(text)) catch e { fail Failure.output_lost(e) }
 }
 

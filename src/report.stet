@@ -4,8 +4,8 @@ import ./alignment { lands }
 import ./cleaning { Outstanding, Plan }
 import ./drawing
 import ./hex { Hex, Orientation, Placement }
-import ./honeycomb { Honeycomb }
 import ./mirror { Mirror, shows }
+import ./survey { PlacedMap, Survey }
 
 const places_per_line = 8
 
@@ -35,10 +35,10 @@ fn listing(heading: Str, places: Set<Hex>) -> Text {
   text
 }
 
-fn maps_section(merged: Mirror, names: [Text]) -> Text {
+fn maps_section(maps: [PlacedMap]) -> Text {
   var text = "Maps\n"
-  for i, placement in merged.placements {
-    text.add("  {names[i]}: {describe(placement.orientation)}\n")
+  for map in maps {
+    text.add("  {map.name}: {describe(map.placement.orientation)}\n")
   }
 
   text
@@ -54,13 +54,14 @@ fn honeycomb_section(merged: Mirror, view: Orientation) -> Text {
 }
 
 // Returns the segments that one of the merged maps shows as clean, though another shows them dirty.
-fn find_overruled(merged: Mirror, map: Honeycomb, placement: Placement) -> Set<Hex> {
+fn find_overruled(merged: Mirror, placed: PlacedMap) -> Set<Hex> {
   claim every at: Hex {
     result.has(at)
-      == (shows(map.segments, placement, at, :clean) and merged.conditions.get(at) == :dirty)
+      == (shows(placed.map.segments, placed.placement, at, :clean)
+        and merged.conditions.get(at) == :dirty)
   }
 
-  segments = map.moved(placement).segments.filter(segment => {
+  segments = placed.map.moved(placed.placement).segments.filter(segment => {
     segment.condition == :clean and merged.conditions[segment.at] == :dirty
   })
 
@@ -69,26 +70,24 @@ fn find_overruled(merged: Mirror, map: Honeycomb, placement: Placement) -> Set<H
 
 // Lists what was cleaned, and what the crew may want to look at again. It may be empty.
 fn notices_section(
-  merged: Mirror,
+  survey: Survey,
   cleaned: Set<Hex>,
   outstanding: Outstanding,
   empty_urgent_lists: [Text],
-  maps: [Honeycomb],
-  names: [Text],
 ) -> Text {
   var text = ""
   if not cleaned.is_empty() {
     text.add(listing("Cleaned since the maps were made", cleaned))
   }
 
-  for i, map in maps {
-    overruled = find_overruled(merged, map, merged.placements[i])
+  for placed in survey.maps {
+    overruled = find_overruled(survey.mirror, placed)
     if not overruled.is_empty() {
-      text.add(listing("Clean in {names[i]}, but dirty in another map", overruled))
+      text.add(listing("Clean in {placed.name}, but dirty in another map", overruled))
     }
   }
 
-  unseen = merged.places_that_are(:unseen)
+  unseen = survey.mirror.places_that_are(:unseen)
   if not unseen.is_empty() { text.add(listing("Not seen in any map", unseen)) }
 
   for number, places in outstanding.waiting {
@@ -164,25 +163,20 @@ fn batches_section(merged: Mirror, plan: Plan, view: Orientation) -> Text {
   "Cleaning batches\n\n{picture}\n{listings}"
 }
 
-// `merged` already has the `cleaned` segments as clean. `empty_urgent_lists` names the urgent lists
-// that have no entries. `maps` are the maps that were merged, and `names` their names. `view`
-// changes the pictures, but not the coordinates.
+// The survey already has the `cleaned` segments as clean. `view` changes the pictures, but not the
+// coordinates.
 pub fn write(
-  merged: Mirror,
+  survey: Survey,
   cleaned: Set<Hex>,
   plan: Plan,
   empty_urgent_lists: [Text],
-  maps: [Honeycomb],
-  names: [Text],
   view: Orientation,
 ) -> Text {
-  require maps.size == merged.placements.size and names.size == maps.size
-
   sections = [
-    maps_section(merged, names),
-    honeycomb_section(merged, view),
-    notices_section(merged, cleaned, plan.outstanding, empty_urgent_lists, maps, names),
-    batches_section(merged, plan, view),
+    maps_section(survey.maps),
+    honeycomb_section(survey.mirror, view),
+    notices_section(survey, cleaned, plan.outstanding, empty_urgent_lists),
+    batches_section(survey.mirror, plan, view),
   ]
 
   sections.filter(section => not section.is_empty()).join("\n")
