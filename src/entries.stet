@@ -7,6 +7,9 @@ import ./text_lines { BadComment, rows_of, without_byte_order_mark, without_comm
 
 pub type Kind = log | urgent_list
 
+// A log or an urgent list that was accepted, and the segments that its entries name.
+pub data EntryFile { name: Text, places: Set<Hex> }
+
 pub type Problem = not_an_entry | no_segment(Text) | not_due(Hex)
 
 Problem is Shown {
@@ -127,12 +130,12 @@ pub fn parse(text: [u8], conditions: Map<Hex, Condition>, kind: Kind) -> Set<Hex
   listed
 }
 
-pub fn combine(files: [Set<Hex>]) -> Set<Hex> {
+pub fn combine(files: [EntryFile]) -> Set<Hex> {
   claim every at: Hex {
-    result.has(at) == any listed in files { listed.has(at) }
+    result.has(at) == any file in files { file.places.has(at) }
   }
 
   var all = Set<Hex>()
-  for listed in files { all.add_all(listed) }
+  for file in files { all.add_all(file.places) }
   all
 }

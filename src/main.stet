@@ -3,7 +3,7 @@ import io
 import printf
 import sockets
 import ./batches { Spares }
-import ./entries
+import ./entries { EntryFile }
 import ./cleaning
 import ./drawing
 import ./failure { Failure }
@@ -11,7 +11,7 @@ import ./hex { Hex, Orientation, Turns }
 import ./honeycomb { Honeycomb }
 import ./map_reader
 import ./mirror { Mirror }
-import ./report
+import ./report { Report }
 import ./survey { NamedMap, Survey }
 
 // Merges maps of a mirror's segments, and groups the dirty ones into cleaning batches.
@@ -34,6 +34,8 @@ Options is cli.Cli {
   urgent as "--urgent LIST",
   save as "--save FILE"
 }
+
+fn Options.view(self) -> Orientation { Orientation { is_flipped: @flip, turns: @turn } }
 
 type Files = List<cli.File> where it.size > 0
 
@@ -79,23 +81,27 @@ fn read_survey(files: [cli.File]) -> Survey {
   Survey.merge(named) catch e { fail Failure.refused(files[e.index], e.reason) }
 }
 
-fn read_entry_file(file: cli.File, merged: Mirror, kind: entries.Kind) -> Set<Hex> {
+fn read_entry_file(file: cli.File, merged: Mirror, kind: entries.Kind) -> EntryFile {
   text = read_bytes(file)
-  entries.parse(text, merged.conditions, kind) catch e { fail Failure.refused(file, "{e}") }
+  places = entries.parse(text, merged.conditions, kind) catch e {
+    fail Failure.refused(file, "{e}")
+  }
+
+  EntryFile { name: name_of(file), places }
 }
 
-fn read_entry_files(files: [cli.File], merged: Mirror, kind: entries.Kind) -> List<Set<Hex>> {
+fn read_entry_files(files: [cli.File], merged: Mirror, kind: entries.Kind) -> List<EntryFile> {
   claim if succeeds {
     result.size == files.size and every i, file in files {
-      any read_entry_file(named, _, used) returned listed {
-        named == file and used == kind and identical(listed, result[i])
+      any read_entry_file(named, _, used) returned accepted {
+        named == file and used == kind and identical(accepted, result[i])
       }
     }
   }
 
   claim if succeeds {
-    every read_entry_file(_, _, used) returned listed {
-      used == kind and any each in result { identical(each, listed) }
+    every read_entry_file(_, _, used) returned accepted {
+      used == kind and any each in result { identical(each, accepted) }
     }
   }
 
@@ -121,7 +127,7 @@ spec fn has_read_every_entry_file(options: Options) -> Bool {
 }
 
 spec fn has_read_entry_for(at: Hex, wanted: entries.Kind) -> Bool {
-  any read_entry_file(_, _, kind) returned listed { kind == wanted and listed.has(at) }
+  any read_entry_file(_, _, kind) returned accepted { kind == wanted and accepted.places.has(at) }
 }
 
 fn run(options: Options) {
@@ -163,17 +169,10 @@ fn run(options: Options) {
   cleaning.mark_clean(edit survey.mirror, cleaned)
 
   urgent_lists = read_entry_files(options.urgent, survey.mirror, :urgent_list)
-  urgent = entries.combine(urgent_lists)
-  var empty_urgent_lists = List<Text>()
-  for i, file in options.urgent {
-    if urgent_lists[i].is_empty() { empty_urgent_lists.push(name_of(file)) }
-  }
-
   if options.save is some(file) { save_map(file, survey.as_one_map()) }
 
-  view = Orientation { is_flipped: options.flip, turns: options.turn }
-  plan = cleaning.plan(survey.mirror, options.spares?.count, urgent)
-  text = report.write(survey, cleaned, plan, empty_urgent_lists, view)
+  plan = cleaning.plan(survey.mirror, options.spares?.count, entries.combine(urgent_lists))
+  text = Report { survey, cleaned, urgent_lists, plan }.write(options.view())
   io.with_stdout(add => add(text)) catch e { fail Failure.output_lost(e) }
 }
 

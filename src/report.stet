@@ -1,13 +1,17 @@
 // Words and draws the result for the crew.
 
 import ./alignment { lands }
-import ./cleaning { Outstanding, Plan }
+import ./cleaning { Plan }
 import ./drawing
+import ./entries { EntryFile }
 import ./hex { Hex, Orientation, Placement }
 import ./mirror { Mirror, shows }
 import ./survey { PlacedMap, Survey }
 
 const places_per_line = 8
+
+// The survey already has the `cleaned` segments as clean.
+pub data Report { survey: Survey, cleaned: Set<Hex>, urgent_lists: List<EntryFile>, plan: Plan }
 
 fn describe(orientation: Orientation) -> Text {
   turn = "turned {orientation.turns * 60} degrees clockwise"
@@ -69,36 +73,33 @@ fn find_overruled(merged: Mirror, placed: PlacedMap) -> Set<Hex> {
 }
 
 // Lists what was cleaned, and what the crew may want to look at again. It may be empty.
-fn notices_section(
-  survey: Survey,
-  cleaned: Set<Hex>,
-  outstanding: Outstanding,
-  empty_urgent_lists: [Text],
-) -> Text {
+fn Report.notices_section(self) -> Text {
   var text = ""
-  if not cleaned.is_empty() {
-    text.add(listing("Cleaned since the maps were made", cleaned))
+  if not @cleaned.is_empty() {
+    text.add(listing("Cleaned since the maps were made", @cleaned))
   }
 
-  for placed in survey.maps {
-    overruled = find_overruled(survey.mirror, placed)
+  for placed in @survey.maps {
+    overruled = find_overruled(@survey.mirror, placed)
     if not overruled.is_empty() {
       text.add(listing("Clean in {placed.name}, but dirty in another map", overruled))
     }
   }
 
-  unseen = survey.mirror.places_that_are(:unseen)
+  unseen = @survey.mirror.places_that_are(:unseen)
   if not unseen.is_empty() { text.add(listing("Not seen in any map", unseen)) }
 
-  for number, places in outstanding.waiting {
+  for number, places in @plan.outstanding.waiting {
     text.add(listing("Urgent, but waits for batch {number}", places))
   }
 
-  if not outstanding.not_due.is_empty() {
-    text.add(listing("Urgent, but not due", outstanding.not_due))
+  not_due = @plan.outstanding.not_due
+  if not not_due.is_empty() { text.add(listing("Urgent, but not due", not_due)) }
+
+  for list in @urgent_lists {
+    if list.places.is_empty() { text.add("The urgent list {list.name} has no entries.\n") }
   }
 
-  for name in empty_urgent_lists { text.add("The urgent list {name} has no entries.\n") }
   text
 }
 
@@ -163,20 +164,13 @@ fn batches_section(merged: Mirror, plan: Plan, view: Orientation) -> Text {
   "Cleaning batches\n\n{picture}\n{listings}"
 }
 
-// The survey already has the `cleaned` segments as clean. `view` changes the pictures, but not the
-// coordinates.
-pub fn write(
-  survey: Survey,
-  cleaned: Set<Hex>,
-  plan: Plan,
-  empty_urgent_lists: [Text],
-  view: Orientation,
-) -> Text {
+// `view` changes the pictures, but not the coordinates.
+pub fn Report.write(self, view: Orientation) -> Text {
   sections = [
-    maps_section(survey.maps),
-    honeycomb_section(survey.mirror, view),
-    notices_section(survey, cleaned, plan.outstanding, empty_urgent_lists),
-    batches_section(survey.mirror, plan, view),
+    maps_section(@survey.maps),
+    honeycomb_section(@survey.mirror, view),
+    @notices_section(),
+    batches_section(@survey.mirror, @plan, view),
   ]
 
   sections.filter(section => not section.is_empty()).join("\n")
