@@ -1,125 +1,16 @@
+// The steps of a run, in order.
+
 import cli
 import io
-import printf
-import sockets
-import ./batches { Spares }
-import ./entries { EntryFile }
 import ./cleaning
-import ./drawing
+import ./command_line { Options }
+import ./entries
 import ./failure { Failure }
-import ./hex { Hex, Orientation, Turns }
-import ./honeycomb { Honeycomb }
-import ./map_reader
-import ./mirror { Mirror }
+import ./hex { Hex }
+import ./inputs { read_entry_file, read_entry_files, read_map, read_survey }
+import ./mirror
 import ./report { Report }
-import ./survey { NamedMap, Survey }
-
-// Merges maps of a mirror's segments, and groups the dirty ones into cleaning batches.
-// The first map shows every segment and every reference mark.
-data Options {
-  maps: Files,
-  flip: Bool,  // draw the honeycomb with left and right swapped, as from the other face
-  turn: Turns = 0,  // then turn it clockwise by N sixths of a circle
-  spares: SparesOption?,  // put at most N segments in a batch
-  cleaned: List<cli.File>,  // a file of segments cleaned since the maps were made
-  urgent: List<cli.File>,  // a file of segments to take out first
-  save: cli.File?,  // also write the updated honeycomb to a new file, as a map
-}
-
-Options is cli.Cli {
-  maps as "MAP",
-  turn as "--turn N",
-  spares as "--spares N",
-  cleaned as "--cleaned LOG",
-  urgent as "--urgent LIST",
-  save as "--save FILE"
-}
-
-fn Options.view(self) -> Orientation { Orientation { is_flipped: @flip, turns: @turn } }
-
-type Files = List<cli.File> where it.size > 0
-
-type SparesOption { count: Spares }
-
-SparesOption is Shown, FromText {
-  misfit = "must be a whole number, 1 or more"
-
-  fn text(self) -> Text { "{@count}" }
-
-  fn read(text: Str) -> SparesOption? {
-    digits = text.trim_prefix("+")
-    if digits.is_empty() or not digits.bytes.all(digit => digit.is_digit()) { return none }
-
-    // No batch can reach the largest Int, so any larger number gives the same plan.
-    SparesOption { count: try Spares.of(digits.parse_digits(10) else Int.max_value()) }
-  }
-}
-
-// `cli.read` keeps only the last --save, and if that were a list, the help would say that it can be
-// repeated. It never takes such a word as another option's value, so the words can be counted.
-fn is_save_repeated() -> Bool {
-  words = Env.args()
-  options_end = words.find_where(word => word == "--") else words.size
-  words[..options_end].count(word => word == "--save" or word.starts_with("--save=")) > 1
-}
-
-fn read_bytes(file: cli.File) -> List<u8> {
-  io.read(file.path()) catch e { fail Failure.file_error(file, e) }
-}
-
-fn name_of(file: cli.File) -> Text { printf.replace_control_chars(file.text()) }
-
-fn read_map(file: cli.File) -> NamedMap {
-  text = read_bytes(file)
-  parsed = map_reader.parse(text) catch e { fail Failure.refused(file, "{e}") }
-  NamedMap { name: name_of(file), parsed }
-}
-
-// Every map is read before any is lined up, so a misdrawn one is named ahead of a misfit.
-fn read_survey(files: [cli.File]) -> Survey {
-  named = files.map(file => read_map(file))
-  Survey.merge(named) catch e { fail Failure.refused(files[e.index], e.reason) }
-}
-
-fn read_entry_file(file: cli.File, merged: Mirror, kind: entries.Kind) -> EntryFile {
-  text = read_bytes(file)
-  places = entries.parse(text, merged.conditions, kind) catch e {
-    fail Failure.refused(file, "{e}")
-  }
-
-  EntryFile { name: name_of(file), places }
-}
-
-fn read_entry_files(files: [cli.File], merged: Mirror, kind: entries.Kind) -> List<EntryFile> {
-  claim if succeeds {
-    result.size == files.size and every i, file in files {
-      any read_entry_file(named, _, used) returned accepted {
-        named == file and used == kind and identical(accepted, result[i])
-      }
-    }
-  }
-
-  claim if succeeds {
-    every read_entry_file(_, _, used) returned accepted {
-      used == kind and any each in result { identical(each, accepted) }
-    }
-  }
-
-  files.map(file => read_entry_file(file, merged, kind))
-}
-
-// A signal cancels the save, which then removes its hidden file. That has no time limit, or a slow
-// disk would keep the file. Signals are caught only here, so elsewhere they end the run at once.
-fn save_map(file: cli.File, map: Honeycomb) {
-  text = drawing.write(map)
-  var problem: io.Error? = none
-  (_, received) = sockets.until_signal([:int, :term, :hup], forever, () => {
-    io.save_new(file.path(), text) catch e { problem = e }
-  })
-
-  if received is some(signal) { fail Failure.interrupted(signal) }
-  if problem is some(e) { fail Failure.file_error(file, e) }
-}
+import ./saving { save_map }
 
 spec fn has_read_every_entry_file(options: Options) -> Bool {
   (every file in options.cleaned { read_entry_file(file, kind: :log) returned _ })
@@ -183,11 +74,7 @@ fn main() -> u8 {
   // No file is ever replaced or removed.
   claim never uses files except [io.read, io.save_new]
 
-  options = cli.read<Options>("honeycomb") catch e { return cli.report(e) }
-  if is_save_repeated() {
-    return cli.report(cli.invalid("honeycomb", "--save may be given only once"))
-  }
-
+  options = command_line.read_options() catch e { return cli.report(e) }
   run(options) catch e { return e.report() }
   0
 }
