@@ -78,7 +78,10 @@ pub proof fn true_faces_change_nothing(maps: List<Honeycomb>, stated: List<Honey
   only_faces_can_refuse(stated, maps)
   if reconcile(maps) returns mirror and reconcile(stated) returns other {
     map_has_one_layout(maps[0], mirror, mirror.placements[0], other, other.placements[0])
-    prove every i in 0..maps.size { other.placements[i] == mirror.placements[i] }
+    prove every i in 0..maps.size { other.placements[i] == mirror.placements[i] } by {
+      same_fit(maps[i], mirror, mirror.placements[i], stated[i], other)
+    }
+
     prove every at: Hex { other.conditions.get(at) == mirror.conditions.get(at) }
   }
 }
