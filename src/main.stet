@@ -60,10 +60,13 @@ fn run(options: Options) {
   cleaning.mark_clean(edit survey.mirror, cleaned)
 
   urgent_lists = read_entry_files(options.urgent, survey.mirror, :urgent_list)
+  urgent = entries.combine(urgent_lists)
+  empty_urgent_lists = urgent_lists.filter(list => list.places.is_empty())
+
   if options.save is some(file) { save_map(file, survey.as_one_map()) }
 
-  plan = cleaning.plan(survey.mirror, options.spares?.count, entries.combine(urgent_lists))
-  text = Report { survey, cleaned, urgent_lists, plan }.write(options.view())
+  plan = cleaning.plan(survey.mirror, options.spares?.count, urgent)
+  text = Report { survey, cleaned, empty_urgent_lists, plan }.write(options.view())
   io.with_stdout(add => add(text)) catch e { fail Failure.output_lost(e) }
 }
 

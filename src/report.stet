@@ -10,8 +10,12 @@ import ./survey { PlacedMap, Survey }
 
 const places_per_line = 8
 
-// The survey already has the `cleaned` segments as clean.
-pub data Report { survey: Survey, cleaned: Set<Hex>, urgent_lists: List<EntryFile>, plan: Plan }
+pub data Report {
+  survey: Survey,
+  cleaned: Set<Hex>,  // The survey already has these as clean.
+  empty_urgent_lists: List<EntryFile>,
+  plan: Plan,
+}
 
 fn describe(orientation: Orientation) -> Text {
   turn = "turned {orientation.turns * 60} degrees clockwise"
@@ -96,10 +100,7 @@ fn Report.notices_section(self) -> Text {
   not_due = @plan.outstanding.not_due
   if not not_due.is_empty() { text.add(listing("Urgent, but not due", not_due)) }
 
-  for list in @urgent_lists {
-    if list.places.is_empty() { text.add("The urgent list {list.name} has no entries.\n") }
-  }
-
+  for list in @empty_urgent_lists { text.add("The urgent list {list.name} has no entries.\n") }
   text
 }
 
