@@ -4,6 +4,10 @@
 above or below. It lines them up by their reference marks, merges the readings, and prints the updated
 honeycomb with cleaning batches that never remove two neighboring segments together.
 
+## Planning a cleaning
+
+From the project's folder, build the program, and give it two crews' maps of the same mirror:
+
     stet build -o tmp/honeycomb
     tmp/honeycomb examples/front.txt examples/rear.txt
 
@@ -43,30 +47,78 @@ That prints:
     Batch 3: 4 segments
       (2,0) (0,1) (-2,2) (0,4)
 
+The first picture is the merged mirror, and the second shows each dirty segment's batch. The crew takes
+out one batch at a time. By default there are as few batches as possible, and each may have any size. A
+segment that no map saw is listed, and isn't due for cleaning.
+
 Each line under "Maps" says what was done to that map to line it up with the first. So a map that's
 drawn 60 degrees clockwise from the first is "turned 300 degrees clockwise".
 
 The pictures are drawn as the first map is. For a crew that stands elsewhere, `--flip` swaps left and
 right, and `--turn N` then turns them clockwise by N times sixty degrees.
 
-Every `--cleaned` and `--urgent` counts, and a second `--save` is a wrong command line. If any other
-option is repeated, the last one counts.
-
 Coordinates `(q,r)` start at the mark that's first in the alphabet. In the first map, q counts steps to
-the right, and r counts steps down and to the right. The options don't change them.
+the right, and r counts steps down and to the right. The options don't change them, but another first map
+may, and the batches with them.
 
-The exit code is 1 if a map, a log or an urgent list is refused, and then nothing is printed but the
-reason. It's 2 for a wrong command line, a file that can't be read or saved, or output that can't be
-written. Only the first fault is named, and a file that can't be read counts as one. The maps come first,
-then the logs as given, then the urgent lists as given.
+## Writing a map
 
-Ctrl-C, SIGTERM and SIGHUP stop a run at any stage, and a shell then shows 130, 143 or 129. If a map was
-being saved, the folder holds the whole map under its own name, or nothing new. To make sure of that, the
-run waits for any write that the disk has begun. A second Ctrl-C doesn't wait.
+A map is a text file with a line for each row of segments, as the crew saw them. This is examples/rear.txt:
+
+    # From underneath, by the east stairs. The far rows were out of sight.
+    face: rear
+    segments: 32
+
+          .   *   .   .B
+        .   *   *   .   .
+      .   .   .   .   .   .
+    .   *   .   -   .   *   .
+      *C  .   .   .   *   .
+        ?   ?   ?   .   .A
+
+- A segment is `.` if it's clean, `*` if it's dirty and so due for cleaning, or `?` if it wasn't seen.
+  Where there's no segment, write `-` or leave a space.
+- `#` starts a comment, which needs a line of its own, above or below the rows.
+- Segments are 4 columns apart, and each row is staggered by 2 from the one above. Use spaces, not tabs.
+- A capital letter right after a segment is a reference mark, and a letter may mark only one segment. The
+  marks alone tell which way round a map is, so they have to fit in exactly one way. Three that aren't in
+  a line are always enough for that, and two can be.
+- The first map shows every segment and every mark. Later maps may show just a part.
+- If maps disagree, dirty wins, and the report says where. So don't mix maps from before and after a
+  cleaning.
+
+### State the face and the count
+
+Both lines are optional, but write them in every map. Each exposes a slip that would give a wrong plan.
+
+- `face: front` or `face: rear` says which face the crew saw. Each map that states a face is held against
+  the earliest one that does. Their marks have to make them mirror images if their faces differ, and
+  mustn't if they're the same. Otherwise the later map is refused. A face doesn't settle ambiguous marks.
+- `segments: N` counts the `.`, `*` and `?` in that map, in digits alone, so a partial map gives its own
+  number. The map is refused if that's wrong, as it is when the file has lost its end.
+
+They go above the first row, in either order, once each, and in lower case. Spaces may come at the start,
+after the colon and at the end.
+
+### Slips that can go unnoticed
+
+Nothing can check that a map is true to the mirror. One whose marks are on the wrong segments, but still
+fit in one way and contradict no stated face, is believed. So **use three marks that aren't in a line, at
+three different distances from each other.**
+
+- Evenly spaced marks can be lettered from the wrong corner, and pass as a turn.
+- Swapped marks can pass as a half turn when all the marks are in a line. With only two marks, a misplaced
+  one can pass as a turn too.
+- A face is checked only when two maps state one.
+- Without a count, a lost end, or a first or last row that starts with `#`, goes unnoticed.
+- A count doesn't catch a row of the first map that's shifted by a whole segment, as by a lost indent.
+  Real neighbors may then share a batch.
+- Nor does a count catch a file that's cut just before a mark on its last segment, which may change the
+  coordinates.
 
 ## Working a day at a time
 
-Three options help with that, alone or together:
+A cleaning can take several days. Three options help with that, alone or together:
 
 - `--spares N` puts at most N segments in a batch. The due segments are ordered by the remainder of q − r
   divided by 3, then by r, then by q. Each in turn joins the earliest batch that has room and holds none of
@@ -138,6 +190,7 @@ These options have limits:
   that was saved from it. With another, the same entries may name other segments, and if those are due
   too, nothing warns of it.
 - Without `--spares`, what's left after a log is planned afresh, so segments may change batches.
+- If the first map states no face, a saved map takes its face on trust from a later one.
 - A forced kill, a second Ctrl-C or a power cut during a save may leave part of the map in a hidden file
   beside FILE, such as `.next.txt.9b72c9fda7f232fe.saving~`. It's safe to delete.
 
@@ -176,53 +229,26 @@ That report has:
   the mirror. Its coordinates belong to the first map, as a log's do.
 - A saved map doesn't record urgency, so it needs the same list to give the same batches.
 
-## Writing a map
+## Repeated options, exit codes and signals
 
-    # From underneath, by the east stairs. The far rows were out of sight.
-    face: rear
-    segments: 32
+Every `--cleaned` and `--urgent` counts, and a second `--save` is a wrong command line. If any other
+option is repeated, the last one counts.
 
-          .   *   .   .B
-        .   *   *   .   .
-      .   .   .   .   .   .
-    .   *   .   -   .   *   .
-      *C  .   .   .   *   .
-        ?   ?   ?   .   .A
+The exit code is 1 if a map, a log or an urgent list is refused, and then nothing is printed but the
+reason. It's 2 for a wrong command line, a file that can't be read or saved, or output that can't be
+written. Only the first fault is named, and a file that can't be read counts as one. The maps come first,
+then the logs as given, then the urgent lists as given.
 
-- A segment is `.` if it's clean, `*` if it's dirty and so due for cleaning, or `?` if it wasn't seen.
-  Where there's no segment, write `-` or leave a space.
-- `#` starts a comment, which needs a line of its own, above or below the rows.
-- Segments are 4 columns apart, and each row is staggered by 2 from the one above. Use spaces, not tabs.
-- A capital letter right after a segment is a reference mark. The marks alone tell which way round a map
-  is, so they have to fit in exactly one way. Three that aren't in a line are always enough, and two can
-  be.
-- The first map shows every segment and every mark. Later maps may show just a part.
-- If maps disagree, dirty wins, and the report says where. So don't mix maps from before and after a
-  cleaning.
-
-### State the face and the count
-
-Both lines are optional, but write them in every map. Each exposes a slip that would give a wrong plan.
-
-- `face: front` or `face: rear` says which face the crew saw. Each map that states a face is held against
-  the earliest one that does. Their marks have to make them mirror images if their faces differ, and
-  mustn't if they're the same. Otherwise the later map is refused. A face doesn't settle ambiguous marks.
-- `segments: N` counts the `.`, `*` and `?` in that map, in digits alone, so a partial map gives its own
-  number. The map is refused if that's wrong, as it is when the file has lost its end.
-
-They go above the first row, in either order, once each, and in lower case. Spaces may come at the start,
-after the colon and at the end.
-
-These checks have limits:
-
-- A face is checked only when two maps state one.
-- Swapped marks can still pass as a half turn when all the marks are in a line. With only two marks, a
-  misplaced one can pass as a turn too. So show three that aren't in a line.
-- Without a count, a lost end, or a first or last row that starts with `#`, goes unnoticed.
+Ctrl-C, SIGTERM and SIGHUP stop a run at any stage, and a shell then shows 130, 143 or 129. If a map was
+being saved, the folder holds the whole map under its own name, or nothing new. To make sure of that, the
+run waits for any write that the disk has begun. A second Ctrl-C doesn't wait.
 
 ## What's proved, and what's tested
 
-Proved, for every run that finishes:
+`stet prove --thorough` checks the proofs, and `stet test --thorough --scripts` runs the tests, one of
+which needs python3.
+
+These rules are proved for every run that finishes:
 
 - **Reading.** If a text is read as a map, its segments and marks are just those that are written
   outside its comment lines, each in its place, and each segment with its condition. No other line has a
@@ -272,36 +298,32 @@ Proved, for every run that finishes:
   ever asks to create a new file, never to replace or remove one. If any map states a face, one is worked
   out for the saved map, and it agrees with them all. Otherwise there's none.
 
-The proofs stop before the text of the report and of the saved map. These are only tested:
+The proofs stop before the text of the report and of the saved map. The rest is only tested:
 
-- Putting those parts together: turning and drawing the pictures, the lists, the counts, and the words and
-  positions in a refusal. Whole runs on random mirrors of up to 91 segments are compared byte for byte
-  with a separate model (src/runs/model.tests), in every view, with holes, partial maps, crews' slips, spares,
-  logs and urgent lists. That checks the picture's numbers against the lists below it, that each urgent
-  segment outside batch 1 is printed in just one "Urgent" list, and which lists are said to have no entries.
-- That splitting a log or an urgent list over several files, in any order, changes neither the batches nor
-  the saved map, and that a second `--save` is refused.
-- What a saved map holds, and that reading it alone gives the same honeycomb, coordinates and batches.
-- That an urgent list doesn't change a saved map, and that without `--spares`, a list with no segment due
-  moves none to another batch.
-- That saving replaces nothing and leaves no part of a map in FILE, with a full or failing disk, a kill, a
+- The pictures, the lists, the counts, and the words and positions in a refusal come out right. Whole runs
+  on random mirrors of up to 91 segments are compared byte for byte with a separate model
+  (src/runs/model.tests), in every view, with holes, partial maps, crews' slips, spares, logs and urgent
+  lists. That checks the picture's numbers against the lists below it, that each urgent segment outside
+  batch 1 is printed in just one "Urgent" list, and which lists are said to have no entries.
+- A well drawn text is read, and one that's misdrawn is refused with the right message. That includes a
+  comment that would hide a row, and a line between rows that would shift them.
+- The right lines are taken for `face:` and `segments:` lines. Adding true ones leaves the rest of a file
+  read or refused as before, and every byte of the report the same.
+- The order of the later maps, and the sides they were made from, don't move a segment to another batch.
+- When nothing is urgent, `--spares` takes at most two batches more than the fewest.
+- A well written log or urgent list is accepted, an entry has to be spelled as in the report, and a
+  refusal names the first fault.
+- Splitting a log or an urgent list over several files, in any order, changes neither the batches nor the
+  saved map.
+- An urgent list doesn't change a saved map. Without `--spares`, a list with no segment due moves none to
+  another batch.
+- A saved map holds the updated honeycomb, its count and any face. Reading it alone gives the same
+  honeycomb, coordinates and batches. A second `--save` is refused.
+- Saving replaces nothing and leaves no part of a map in FILE, even with a full or failing disk, a kill, a
   power cut or another run that saves at the same time.
-- That Ctrl-C, SIGTERM and SIGHUP stop a run at any stage, and leave the whole saved map or nothing new.
-- That a well written log or urgent list is accepted, that an entry has to be spelled as in the report, and
-  that a refusal names the first fault.
-- That `--spares` takes at most two batches more than the fewest, when nothing is urgent.
-- That a well drawn text is read and not refused, and that one which is misdrawn is refused with the
-  right message. That includes a comment that would hide a row, and a line between rows that would shift
-  them.
-- Which lines are taken for `face:` and `segments:` lines, and that adding true ones leaves the rest of a
-  file read or refused as before, and every byte of the report the same.
-- That the command line's files and options reach the proved code as given, and that each proved step's
-  answer reaches the next. That includes marking the logs' segments clean before the plan is made or the
-  map is saved, and planning with the spares that were given.
-- That the order of the later maps, and the sides they were made from, don't move a segment to another
-  batch.
-- That a run finishes and doesn't crash, on mirrors of up to a million segments. Arithmetic is checked as
-  the program runs, so an overflow would stop it and not give a wrong plan.
-
-Nothing can check that a map is true to the mirror. One whose marks are on the wrong segments, but still
-fit in one way and contradict no stated face, is believed.
+- Ctrl-C, SIGTERM and SIGHUP stop a run at any stage, and leave the whole saved map or nothing new.
+- The command line's files and options reach the proved code as given, and each proved step's answer
+  reaches the next. That includes marking the logs' segments clean before the plan is made or the map is
+  saved, and planning with the spares that were given.
+- A run finishes and doesn't crash, on mirrors of up to a million segments. Arithmetic is checked as the
+  program runs, so an overflow would stop it and not give a wrong plan.
