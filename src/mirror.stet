@@ -224,6 +224,8 @@ pub fn reconcile(maps: [Honeycomb]) -> Mirror {
   prove empty.is_laid_out_by(maps[0], slide)
   for map_index, map in maps {
     invariant mirror.placements.size == map_index
+
+    // Readings never change the outline, so a map that fits this mirror fits the empty one.
     invariant every at: Hex { mirror.conditions.has(at) == empty.conditions.has(at) }
     invariant every i in 0..map_index { empty.takes(maps[i], mirror.placements[i]) }
 

@@ -78,8 +78,6 @@ proof fn map_has_one_layout(
   require is_only_fit(slide, first.marks, mirror.landmarks)
   require is_only_way(slide.orientation, first.marks, mirror.landmarks)
   claim mirror.is_laid_out_like(other)
-
-  prove uses_each_letter_once(first.marks)
 }
 
 proof fn same_fit(map: Honeycomb, mirror: Mirror, fit: Placement, twin: Honeycomb, other: Mirror) {

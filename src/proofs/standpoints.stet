@@ -314,7 +314,6 @@ proof fn view_has_no_fault(pair: Pair, earlier: [Honeycomb], fit: Placement, rea
     only_ways_agree(pair, fit.orientation, refit)
   }
 
-  prove lines_up(expected, pair.moved.marks, pair.other.landmarks)
   prove every refit: Placement {
     every segment in pair.moved.segments {
       if fits(refit, pair.moved.marks, pair.other.landmarks) {
